@@ -1,0 +1,121 @@
+// Reads and checks the old tool's questionnaire.
+import json { Json }
+import ./flow { Flow }
+
+// The target of a jump that finishes the questionnaire.
+const end_id = "end"
+
+// A question with no choices takes free text.
+pub data Question { id: Text, text: Text, choices: List<Text>, is_required: Bool }
+
+// A question's outcomes are its choices in order, or a single one for any free text. Skipping it
+// comes after those, unless it's required.
+pub fn Question.skip_outcome(self) -> Size { max(@choices.size, 1) }
+
+pub fn Question.outcome_count(self) -> Int {
+  @skip_outcome() + if @is_required { 0 } else { 1 }
+}
+
+pub data Questionnaire { title: Text?, questions: List<Question>, flow: Flow }
+  where flow.targets.size == questions.size,
+    every at, question in questions { flow.targets[at].size == question.outcome_count() }
+
+data WrittenQuestionnaire is Json { title: Text?, questions: List<WrittenQuestion> }
+
+data WrittenQuestion is Json {
+  id: Text,
+  text: Text,
+  choices: List<Text>?,
+  required: Bool = false,
+  jumps: Map<Text, Text> = Map(),
+  if_skipped: Text?,
+  next: Text?,
+}
+
+pub data InvalidQuestionnaire { message: Text }
+
+fn WrittenQuestion.invalid(self, reason: Str) -> InvalidQuestionnaire {
+  InvalidQuestionnaire { message: "question {json.quote(@id)}: {reason}" }
+}
+
+// Returns the position that each id stands for, including the end's.
+fn positions_by_id(questions: [WrittenQuestion]) -> Map<Text, Size> {
+  var positions = Map<Text, Size>()
+  for at, question in questions {
+    if question.id.is_blank() { fail question.invalid("an id can't be blank") }
+    if question.id == end_id { fail question.invalid("this id is kept for the end") }
+    if positions.has(question.id) { fail question.invalid("this id is used twice") }
+    positions[question.id] = at
+  }
+
+  positions[end_id] = questions.size
+  positions
+}
+
+// Checks all of a question but where its jumps lead.
+fn WrittenQuestion.checked(self) -> Question {
+  if @choices is some([]) {
+    fail @invalid("it has no choices (leave the list out for free text)")
+  }
+
+  if @required and @if_skipped is not none {
+    fail @invalid("it's required, so it can't be skipped")
+  }
+
+  var choices = Set<Text>()
+  for choice in @choices else [] {
+    // In a response, a blank choice couldn't be told from a skip.
+    if choice.is_blank() { fail @invalid("a choice can't be blank") }
+    if not choices.add(choice) {
+      fail @invalid("the choice {json.quote(choice)} is listed twice")
+    }
+  }
+
+  for choice, _ in @jumps {
+    if not choices.has(choice) {
+      fail @invalid("it has a jump for {json.quote(choice)}, which isn't one of its choices")
+    }
+  }
+
+  Question { id: @id, text: @text, choices: choices.keys(), is_required: @required }
+}
+
+// Returns where each outcome leads, for the question at position `at`.
+fn WrittenQuestion.targets(self, at: Size, positions: Map<Text, Size>) -> List<Size> {
+  usual: Size = @target(@next, at, positions) else at + 1
+  var targets = if @choices is some(choices) {
+    choices.map(choice => @target(@jumps.get(choice), at, positions) else usual)
+  } else {
+    [usual]
+  }
+
+  if not @required { targets.push(@target(@if_skipped, at, positions) else usual) }
+  targets
+}
+
+// Returns the position that a jump leads to, or none if there's no jump.
+fn WrittenQuestion.target(self, jump: Str?, at: Size, positions: Map<Text, Size>) -> Size? {
+  id = try jump
+  target = positions.get(id) else fail @invalid("it jumps to {json.quote(id)}, which doesn't exist")
+  if target <= at {
+    fail @invalid("its jump to {json.quote(id)} doesn't go forward")
+  }
+
+  target
+}
+
+pub fn parse(source: Str) -> Questionnaire {
+  // Unknown fields are refused, since a misspelled "jumps" would change every path.
+  written = json.decode_strict<WrittenQuestionnaire>(source.trim_prefix("\u{feff}")) catch e {
+    fail InvalidQuestionnaire { message: "{e}" }
+  }
+
+  positions = positions_by_id(written.questions)
+  var questions = List<Question>(), targets = List<List<Size>>()
+  for at, question in written.questions {
+    questions.push(question.checked())
+    targets.push(question.targets(at, positions))
+  }
+
+  Questionnaire { title: written.title, questions, flow: Flow { targets } }
+}
