@@ -5,7 +5,9 @@
 // outcome. So the question is asked when one of the outcomes that settle it as reached was given,
 // or, which is the same, unless one of those that settle it as missed was. Branches that split and
 // join again settle nothing, so neither list mentions them.
-import ./flow { Flow }
+import ./flow { Flow, Outcome, covers_paths, fits, leads_to, next }
+
+part conditions_proof
 
 // Met if `question` was shown, and had this outcome.
 pub data Trigger { question: Size, outcome: Size }
@@ -20,6 +22,45 @@ pub fn Condition.triggers(self) -> [Trigger] {
   }
 }
 
+// `earlier` says which of the questions so far were shown.
+pub spec fn is_met(trigger: Trigger, earlier: [Bool], outcomes: [Outcome]) -> Bool {
+  require earlier.size <= outcomes.size
+
+  trigger.question < earlier.size
+    and earlier[trigger.question]
+    and outcomes[trigger.question] == trigger.outcome
+}
+
+pub spec fn holds(condition: Condition, earlier: [Bool], outcomes: [Outcome]) -> Bool {
+  require earlier.size <= outcomes.size
+
+  match condition {
+    :when(triggers) => triggers.any(trigger => is_met(trigger, earlier, outcomes))
+    :unless(triggers) => not triggers.any(trigger => is_met(trigger, earlier, outcomes))
+  }
+}
+
+// Which of the first `count` questions the new tool shows. It goes through them in order, shows
+// each whose condition holds, and stops at one that the person doesn't get past.
+pub spec fn shown(conditions: [Condition], outcomes: [Outcome], count: Int) -> [Bool] {
+  require 0 <= count <= conditions.size, conditions.size == outcomes.size
+  claim result.size == count
+
+  if count == 0 { return [] }
+  earlier = shown(conditions, outcomes, count - 1)
+  has_stopped = any question, is_shown in earlier { is_shown and outcomes[question] is none }
+  earlier + [not has_stopped and holds(conditions[count - 1], earlier, outcomes)]
+}
+
+// The same answers lead through the same questions in both versions. Each goes in the order of the
+// questionnaire, so their order is the same too.
+pub proof fn both_versions_ask_the_same(flow: Flow, outcomes: [Outcome]) {
+  require fits(flow, outcomes)
+  claim shown(derive(flow), outcomes, flow.targets.size) == flow.trace(outcomes)
+
+  shown_follows_path(flow, flow.reachable(), derive(flow), outcomes, flow.targets.size)
+}
+
 // How many questions and outcomes a reader has to take in.
 fn Condition.length(self) -> Int {
   @triggers().size + @triggers().chunks_by(trigger => trigger.question).size
@@ -29,9 +70,15 @@ type Fate = reached | missed | open
 
 // Returns the fate of `goal` as seen from each question, and from the end.
 fn fates_of(flow: Flow, goal: Size) -> List<Fate> {
+  proved require goal < flow.targets.size
+  claim are_fates(flow, goal, result)
+
   var fates = List.filled(flow.size() + 1, Fate.missed)
   fates[goal] = :reached
   for question in reverse 0..goal {
+    invariant fates.size == flow.targets.size + 1
+    invariant every place in question..fates.size { fates[place] == fate_from(flow, goal, place) }
+
     row = flow.targets[question]
     fates[question] = if row.all(target => fates[target] == :missed) {
       :missed
@@ -46,11 +93,31 @@ fn fates_of(flow: Flow, goal: Size) -> List<Fate> {
 }
 
 // Returns the outcomes that somebody can give, and that take a path from open to `fate`.
-fn settling(flow: Flow, reachable: [Bool], fates: [Fate], fate: Fate) -> List<Trigger> {
+fn settling(flow: Flow, reachable: [Bool], goal: Size, fates: [Fate], fate: Fate) -> List<Trigger> {
+  proved require goal < flow.targets.size, reachable.size == flow.targets.size
+  proved require are_fates(flow, goal, fates)
+  claim every trigger in result { settles(flow, goal, fate, trigger.question, trigger.outcome) }
+  claim names_all_settling(flow, reachable, goal, fate, result, goal)
+
   var triggers = List<Trigger>()
-  for question, row in flow.targets {
+  for question in 0..goal {
+    invariant every trigger in triggers {
+      settles(flow, goal, fate, trigger.question, trigger.outcome)
+    }
+
+    invariant names_all_settling(flow, reachable, goal, fate, triggers, question)
+
     if not reachable[question] or fates[question] != :open { continue }
-    for outcome, target in row {
+    for outcome, target in flow.targets[question] {
+      invariant every trigger in triggers {
+        settles(flow, goal, fate, trigger.question, trigger.outcome)
+      }
+
+      invariant names_all_settling(flow, reachable, goal, fate, triggers, question)
+      invariant every done in 0..outcome {
+        if settles(flow, goal, fate, question, done) { names(triggers, question, done) }
+      }
+
       if fates[target] == fate { triggers.push(Trigger { question, outcome }) }
     }
   }
@@ -59,13 +126,17 @@ fn settling(flow: Flow, reachable: [Bool], fates: [Fate], fate: Fate) -> List<Tr
 }
 
 fn condition_for(flow: Flow, reachable: [Bool], goal: Size) -> Condition {
+  proved require goal < flow.targets.size, reachable.size == flow.targets.size
+  claim is_derived(flow, reachable, goal, result)
+  claim every trigger in result.triggers() { trigger.question < goal }
+
   fates = fates_of(flow, goal)
   match fates[0] {
     :reached => :unless([])
     :missed => :when([])
     :open => {
-      when = Condition.when(settling(flow, reachable, fates, :reached))
-      unless = Condition.unless(settling(flow, reachable, fates, :missed))
+      when = Condition.when(settling(flow, reachable, goal, fates, :reached))
+      unless = Condition.unless(settling(flow, reachable, goal, fates, :missed))
       if when.length() <= unless.length() { when } else { unless }
     }
   }
@@ -73,6 +144,14 @@ fn condition_for(flow: Flow, reachable: [Bool], goal: Size) -> Condition {
 
 // Returns the condition of each question.
 pub fn derive(flow: Flow) -> List<Condition> {
+  claim result.size == flow.targets.size
+  claim every goal, condition in result { is_derived(flow, flow.reachable(), goal, condition) }
+
+  // A condition only mentions earlier questions.
+  claim every goal, condition in result {
+    every trigger in condition.triggers() { trigger.question < goal }
+  }
+
   reachable = flow.reachable()
   List.filled_by(flow.size(), goal => condition_for(flow, reachable, goal))
 }

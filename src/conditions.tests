@@ -38,8 +38,9 @@ fn routes_from(flow: Flow, start: Size) -> List<Route> {
 // Whether the condition picks out exactly the routes that ask `goal`.
 fn is_right(condition: Condition, goal: Size, routes: [Route]) -> Bool {
   routes.all(route => {
-    is_met = condition.triggers().any(trigger => route.get(trigger.question) == trigger.outcome)
-    route.has(goal) == if condition is :when(_) { is_met } else { not is_met }
+    is_triggered =
+      condition.triggers().any(trigger => route.get(trigger.question) == trigger.outcome)
+    route.has(goal) == if condition is :when(_) { is_triggered } else { not is_triggered }
   })
 }
 

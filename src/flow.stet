@@ -66,12 +66,40 @@ pub fn Flow.trace(self, outcomes: [Outcome]) -> List<Bool> {
   asked
 }
 
+// Whether `marks` has the first question, and every question that a marked one can lead to.
+pub spec fn covers_paths(flow: Flow, marks: [Bool]) -> Bool {
+  marks.size == flow.targets.size
+    and (marks.size == 0 or marks[0])
+    and every question, row in flow.targets {
+      if marks[question] {
+        every target in row { target == marks.size or marks[target] }
+      }
+    }
+}
+
 // Says for each question whether any outcomes lead to it.
 pub fn Flow.reachable(self) -> List<Bool> {
+  claim covers_paths(self, result)
+
   var reachable = List.filled_by(@size(), question => question == 0)
   for question, row in @targets {
+    invariant reachable.size == @targets.size and (reachable.size == 0 or reachable[0])
+    invariant every done in 0..question {
+      if reachable[done] {
+        every target in @targets[done] { target == reachable.size or reachable[target] }
+      }
+    }
+
     if not reachable[question] { continue }
-    for target in row {
+    spec before = reachable
+    for outcome, target in row {
+      invariant reachable.size == before.size
+      invariant every other in 0..before.size {
+        if other <= question or before[other] { reachable[other] == before[other] }
+      }
+
+      invariant every done in 0..outcome { row[done] == reachable.size or reachable[row[done]] }
+
       if target < @size() { reachable[target] = true }
     }
   }
