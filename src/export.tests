@@ -1,0 +1,52 @@
+import ./conditions
+import ./questionnaire
+
+const pets = `
+  {"title": "Pets", "questions": [
+    {"id": "pet", "text": "Pet?", "choices": ["cat", "dog", "fish", "bird", "rat", "no"],
+     "jumps": {"cat": "name", "dog": "name", "no": "why"}, "if_skipped": "why", "next": "bye"},
+    {"id": "name", "text": "Name?", "next": "age", "if_skipped": "why"},
+    {"id": "old", "text": "Retired", "required": true},
+    {"id": "age", "text": "Age?", "next": "bye"},
+    {"id": "why", "text": "Why not?"},
+    {"id": "bye", "text": "More?", "choices": ["a", "b", "no"], "jumps": {"no": "end"}},
+    {"id": "more", "text": "Go on"}
+  ]}
+  `
+
+fn exported() -> json.Doc {
+  survey = questionnaire.parse(pets)
+  json.parse(to_json(survey, conditions.derive(survey.flow)))
+}
+
+test "a question keeps its words, and loses its jumps" {
+  written = exported()
+  expect written.at("title").text() == "Pets"
+  expect written.at("questions").item(2).json()
+    == `{"id":"old","text":"Retired","required":true,"show":"never","show_in_words":"never"}`
+  expect written.at("questions").item(5).at("choices").json() == `["a","b","no"]`
+}
+
+test "a condition names questions and choices, with one test for each question" {
+  expect exported().at("questions").list(f: question => question.at("show").json()) == [
+    `"always"`,
+    `{"when":[{"question":"pet","chose":["cat","dog"]}]}`,
+    `"never"`,
+    `{"when":[{"question":"name","answered":true}]}`,
+    `{"when":[{"question":"pet","chose":["no"],"skipped":true},{"question":"name","skipped":true}]}`,
+    `"always"`,
+    `{"unless":[{"question":"bye","chose":["no"]}]}`,
+  ]
+}
+
+test "a condition is also given in words" {
+  expect exported().at("questions").list(f: question => question.at("show_in_words").text()) == [
+    `always`,
+    `when pet is "cat" or "dog"`,
+    `never`,
+    `when name is answered`,
+    `when pet is "no" or skipped, or name is skipped`,
+    `always`,
+    `unless bye is "no"`,
+  ]
+}
