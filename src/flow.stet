@@ -106,3 +106,24 @@ pub fn Flow.reachable(self) -> List<Bool> {
 
   reachable
 }
+
+// Two people who do the same at every question on the path of the first have the same path.
+pub proof fn only_the_path_steers(
+  flow: Flow,
+  first: [Outcome],
+  second: [Outcome],
+  start: Int,
+  question: Int,
+) {
+  require fits(flow, first), fits(flow, second), 0 <= start, question < flow.targets.size
+  require every at in start..flow.targets.size {
+    if leads_to(flow, first, start, at) { first[at] == second[at] }
+  }
+
+  claim leads_to(flow, first, start, question) == leads_to(flow, second, start, question)
+  decreases flow.targets.size - start
+
+  if start < question {
+    only_the_path_steers(flow, first, second, next(flow, first, start), question)
+  }
+}

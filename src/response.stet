@@ -1,5 +1,5 @@
 // Works out what happened to one person at each question, from the cells that the old tool kept.
-import ./flow { Outcome, fits, leads_to }
+import ./flow { Outcome, fits, leads_to, only_the_path_steers }
 import ./questionnaire { Question, Questionnaire }
 
 // `:stopped` is a required question left blank, so that the person went no further. `:stranded` is
@@ -87,4 +87,28 @@ spec fn is_true_to(entry: Entry, question: Question, cell: Text, was_asked: Bool
     :not_asked => not was_asked and cell.is_blank()
     :stranded(answer) => not was_asked and not cell.is_blank() and answer == cell
   }
+}
+
+// Whatever is left in the cells off a person's path, the same questions count as asked.
+pub proof fn stranded_answers_decide_nothing(
+  survey: Questionnaire,
+  cells: [Text],
+  changed: [Text],
+  question: Size,
+) {
+  require cells.size == survey.questions.size, changed.size == cells.size, question < cells.size
+  require every at in 0..cells.size {
+    if leads_to(survey.flow, outcomes_of(survey, cells), 0, at) { changed[at] == cells[at] }
+  }
+
+  claim leads_to(survey.flow, outcomes_of(survey, changed), 0, question)
+    == leads_to(survey.flow, outcomes_of(survey, cells), 0, question)
+
+  only_the_path_steers(
+    survey.flow,
+    outcomes_of(survey, cells),
+    outcomes_of(survey, changed),
+    0,
+    question,
+  )
 }
