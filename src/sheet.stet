@@ -1,0 +1,122 @@
+// Converts the old tool's sheet of responses into the new one's.
+import csv
+import json
+import ./questionnaire { Questionnaire }
+import ./response { Entry }
+
+// `row` is the number that a spreadsheet shows for the respondent.
+pub data Stranded { row: Size, respondent: Text, question: Text, answer: Text }
+
+pub data Converted {
+  sheet: Text = "",
+  respondent_count: Int = 0,
+  other_columns: List<Text> = [],
+  stranded: List<Stranded> = [],
+}
+
+pub data InvalidResponses { messages: List<Text> }
+
+fn invalid(message: Str) -> InvalidResponses { InvalidResponses { messages: [message] } }
+
+// Which of the old sheet's columns has each question, and which have something else.
+data Columns { questions: List<Size>, others: List<Size> }
+
+fn find_columns(survey: Questionnaire, names: [Text]) -> Columns {
+  ids = Set.of(survey.questions.map(question => question.id))
+  first = names.first() else fail invalid("there's no header row")
+  if ids.has(first) {
+    fail invalid(
+      "the first column has to name the respondent, but is the question {json.quote(first)}"
+    )
+  }
+
+  var by_id = Map<Text, Size>(), others = List<Size>()
+  for column, name in names {
+    if ids.has(name) { by_id[name] = column } else { others.push(column) }
+  }
+
+  // Reading a missing column as blank would turn every answer in a misspelled one into a skip.
+  missing = ids.filter_map(id => if by_id.has(id) {
+    none
+  } else {
+    "there's no column for the question {json.quote(id)}"
+  })
+
+  if not missing.is_empty() { fail InvalidResponses { messages: missing } }
+
+  Columns { questions: survey.questions.map(question => by_id[question.id]), others }
+}
+
+// A status has a column of its own, since a marker in the answer's column could also be an answer.
+fn new_header(survey: Questionnaire, other_columns: [Text]) -> List<Text> {
+  var header = copy other_columns
+  var taken = Set.of(other_columns + survey.questions.map(question => question.id))
+  for question in survey.questions {
+    status = "{question.id}.status"
+    if not taken.add(status) {
+      fail invalid("the column {json.quote(status)} has the name that a question's status needs")
+    }
+
+    header.extend([question.id, status])
+  }
+
+  header
+}
+
+// Returns what the new sheet has for an entry: the answer and its status.
+fn new_cells(entry: Entry) -> (Str, Str) {
+  // Only an answer on the path is written, or counted as one.
+  claim if entry is :answered(answer) { result.0 == answer } else { result.0 == "" }
+  claim (result.1 == "answered") == (entry is :answered(_))
+
+  match entry {
+    :answered(answer) => (answer, "answered")
+    :skipped => ("", "skipped")
+    :stopped => ("", "stopped")
+    :not_asked | :stranded(_) => ("", "not_asked")
+  }
+}
+
+fn convert_rows(survey: Questionnaire, source: Str) -> Converted {
+  var reader = csv.named_reader(source, ',')
+  columns = find_columns(survey, reader.names)
+  var converted = Converted { other_columns: columns.others.map(column => reader.names[column]) }
+  var writer = csv.Writer.for_programs(',', line_ending: :lf), problems = List<Text>()
+  writer.write_row(new_header(survey, converted.other_columns))
+
+  while reader.next() {
+    // That's how a spreadsheet saves an empty row.
+    if reader.row.all(cell => cell.is_blank()) { continue }
+
+    row = reader.row_number
+    cells = columns.questions.map(column => reader.row[column])
+    entries = response.classify(survey, cells) catch unknown {
+      answer = json.quote(cells[unknown.question])
+      id = json.quote(survey.questions[unknown.question].id)
+      problems.push("row {row}: {answer} isn't a choice of the question {id}")
+      continue
+    }
+
+    for column in columns.others { writer.write_cell(reader.row[column]) }
+    for at, entry in entries {
+      (value, status) = new_cells(entry)
+      writer.write_cell(value)
+      writer.write_cell(status)
+      if entry is :stranded(answer) {
+        question = survey.questions[at].id
+        converted.stranded.push(Stranded { row, respondent: reader.row[0], question, answer })
+      }
+    }
+
+    writer.end_row()
+    converted.respondent_count += 1
+  }
+
+  if not problems.is_empty() { fail InvalidResponses { messages: problems } }
+  converted.sheet = writer.take_text()
+  converted
+}
+
+pub fn convert(survey: Questionnaire, source: Str) -> Converted {
+  convert_rows(survey, source) catch csv.ParseError(e) { fail invalid("{e}") }
+}

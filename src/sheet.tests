@@ -1,0 +1,78 @@
+import ./questionnaire
+
+const cars = `
+  {"questions": [
+    {"id": "car", "text": "", "choices": ["yes", "no"], "required": true, "jumps": {"no": "end"}},
+    {"id": "make", "text": ""}
+  ]}
+  `
+
+const header = "id,car,car.status,make,make.status\n"
+
+fn converted(source: Str) -> Converted { convert(questionnaire.parse(cars), source) }
+
+fn refusals(source: Str) -> List<Text> {
+  _ = converted(source) catch InvalidResponses(e) { return e.messages }
+  []
+}
+
+test "each answer gets a status beside it" {
+  result = converted("id,car,make\n1,yes,Kia\n2,yes,\n3,no,\n4,,\n")
+  expect result.sheet
+    == header
+      + "1,yes,answered,Kia,answered\n"
+      + "2,yes,answered,,skipped\n"
+      + "3,no,answered,,not_asked\n"
+      + "4,,stopped,,not_asked\n"
+  expect result.respondent_count == 4 and result.stranded.is_empty()
+}
+
+test "a stranded answer is listed, and left out of the sheet" {
+  result = converted("id,car,make\n\nann,no,Kia\n")
+  expect result.sheet == header + "ann,no,answered,,not_asked\n"
+  expect result.stranded
+    == [Stranded { row: 3, respondent: "ann", question: "make", answer: "Kia" }]
+}
+
+test "columns are found by name, and the others are carried across" {
+  result = converted("id,make,date,car\n007,Kia,May,yes\n")
+  expect result.sheet
+    == "id,date,car,car.status,make,make.status\n007,May,yes,answered,Kia,answered\n"
+  expect result.other_columns == ["id", "date"]
+}
+
+test "free text is kept exactly" {
+  answer = each("skipped", "=1+1", " Škoda ", "\"a, \"\"b\"\"\r\nc\"")
+  expect converted("id,car,make\n1,yes,{answer}\n").sheet
+    == header + "1,yes,answered,{answer},answered\n"
+}
+
+test "a spreadsheet's mark, line endings and empty rows are accepted" {
+  expect converted("\u{feff}id,car,make\r\n,,\r\n1,no,\r\n").sheet
+    == header + "1,no,answered,,not_asked\n"
+  expect converted("id,car,make").sheet == header
+}
+
+test "every row with an unknown choice is named" {
+  expect refusals("id,car,make\n1,Yes,\n2,no,\n3,no ,\n") == [
+    `row 2: "Yes" isn't a choice of the question "car"`,
+    `row 4: "no " isn't a choice of the question "car"`,
+  ]
+}
+
+test "a header that doesn't fit the questionnaire is refused" {
+  expect refusals("") == ["there's no header row"]
+  expect refusals("id,Car\n")
+    == [`there's no column for the question "car"`, `there's no column for the question "make"`]
+  expect refusals("car,make\n")
+    == [`the first column has to name the respondent, but is the question "car"`]
+  expect refusals("id,car,make,car.status\n")
+    == [`the column "car.status" has the name that a question's status needs`]
+}
+
+test "damaged CSV is refused" {
+  expect refusals("id,car,make\n1,no\n")
+    == ["a row has a different number of cells than the header, on line 2"]
+  expect refusals("id,car,make,car\n") == ["two columns have the same name, on line 1"]
+  expect refusals("id,car,make\n1,no,\"a") == ["a quote isn't closed, on line 2"]
+}
