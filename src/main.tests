@@ -1,8 +1,10 @@
 // These tests run the real main on a simulated machine.
-import tasks
+
+import json
 import server/scenarios {
   CommandResult, check_all_or_nothing, check_concurrent, read_file, run_command, write_file,
 }
+import ./model { OldQuestion }
 
 const example_questions: [u8] = embed "../example/questionnaire.json"
 const example_responses: [u8] = embed "../example/responses.csv"
@@ -106,4 +108,44 @@ test "damaged input is converted or refused, with no panic" (position: u16, new_
     example_questions.utf8_lossy(),
     damaged(example_responses, position, new_byte),
   ) catch _ {}
+}
+
+test "all three outputs agree with a model of both tools" (questions: [OldQuestion; model.size]) {
+  rows = model.every_row()
+  var old_sheet = "id,q0,q1,q2,q3,q4\n"
+  for number, cells in rows { old_sheet.add("p{number},{cells.join(",")}\n") }
+  outputs = convert(model.written(questions), old_sheet)
+  converted = json.parse(outputs.questionnaire)
+
+  var new_rows = List<Text>(), stranded = List<Text>(), ever_asked = Set<Text>()
+  for number, cells in rows {
+    asked = model.old_tool_asks(questions, cells)
+    expect model.new_tool_asks(converted, cells) == asked
+    ever_asked.extend(asked)
+
+    var new_row = "p{number}"
+    for at, cell in cells {
+      if not asked.has("q{at}") {
+        new_row.add(",,not_asked")
+        if cell != "" {
+          stranded.push(
+            "  row {number + 2}, respondent \"p{number}\", question \"q{at}\": \"{cell}\""
+          )
+        }
+      } else if cell != "" {
+        new_row.add(",{cell},answered")
+      } else {
+        new_row.add(if questions[at].is_required { ",,stopped" } else { ",,skipped" })
+      }
+    }
+
+    new_rows.push(new_row)
+  }
+
+  expect outputs.responses.lines()[1..].join("\n") == new_rows.join("\n")
+  reported = outputs.report.lines()
+  expect reported.filter(line => line.starts_with("  row")).join("\n") == stranded.join("\n")
+  for at in 0..model.size {
+    expect reported.has("  \"q{at}\": \"?\"") == not ever_asked.has("q{at}")
+  }
 }
