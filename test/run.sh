@@ -1,0 +1,54 @@
+#!/bin/sh
+# Runs the built program on a large survey, and on a real disk.
+set -eu
+
+# Writes a survey made of blocks of four questions: a gate, two branches and a retired question.
+# Everyone takes the first branch. Every hundredth person also left an answer in the last block's
+# second branch.
+make_survey() {
+  awk -v blocks="$1" -v people="$2" 'BEGIN {
+    printf "{\"questions\": [" > "q.json"
+    printf "id" > "r.csv"
+    for (b = 0; b < blocks; b++) {
+      after = b + 1 < blocks ? "g" (b + 1) : "end"
+      printf "%s{\"id\": \"g%d\", \"text\": \"?\", \"choices\": [\"y\", \"n\", \"quit\"], ", b ? "," : "", b > "q.json"
+      printf "\"jumps\": {\"n\": \"n%d\", \"quit\": \"end\"}},\n", b > "q.json"
+      printf "{\"id\": \"y%d\", \"text\": \"?\", \"next\": \"%s\"},\n", b, after > "q.json"
+      printf "{\"id\": \"n%d\", \"text\": \"?\", \"next\": \"%s\"},\n", b, after > "q.json"
+      printf "{\"id\": \"x%d\", \"text\": \"?\"}\n", b > "q.json"
+      printf ",g%d,y%d,n%d,x%d", b, b, b, b > "r.csv"
+      if (b) row = row ",y,text,,"
+    }
+    print "]}" > "q.json"
+    print "" > "r.csv"
+    for (p = 0; p < people; p++) print "p" p row ",y,," (p % 100 ? "" : "stale") "," > "r.csv"
+  }'
+}
+
+expect_line() {
+  grep -qxF -- "$2" "$1" || { echo "expected the line '$2' in $1"; exit 1; }
+}
+
+make_survey 50 50000
+"$PROGRAM" q.json r.csv --out tall > printed
+cmp printed tall/report.txt
+expect_line printed 'Converted 200 questions and 50,000 responses.'
+expect_line printed 'Unreachable questions: 50'
+expect_line printed 'Stranded answers: 500'
+[ "$(grep -c ',y,answered,,skipped,,not_asked,,not_asked$' tall/responses.csv)" = 50000 ]
+[ "$(grep -c stale tall/responses.csv)" = 0 ]
+
+# A condition stays short, however many paths lead to its question.
+make_survey 1250 100
+mkdir wide
+"$PROGRAM" q.json r.csv --out wide > printed
+expect_line printed 'Converted 5,000 questions and 100 responses.'
+expect_line wide/questionnaire.json '      "show_in_words": "when g1249 is \"n\""'
+[ "$(grep -c '"question":' wide/questionnaire.json)" = 3749 ]
+
+# A second run leaves the first one's files alone.
+code=0
+"$PROGRAM" q.json r.csv --out tall 2> err || code=$?
+[ "$code" = 3 ]
+expect_line err 'survey-jumps: tall: it already exists'
+expect_line tall/report.txt 'Stranded answers: 500'
