@@ -18,3 +18,19 @@
 5. Every answer on a person's path is carried across unchanged.
 6. A question is reported as unreachable exactly when no answers lead to it.
 7. A run writes all of its files or none, and never overwrites anything.
+
+## Other rules that a user would notice
+- A cell that holds only spaces is blank. Any other has to match a choice exactly, in case and spaces.
+- An answer that isn't one of the choices stops the conversion if it's on the person's path, since
+  the rest of that path is unknown. Each such row is named. Off the path, it's just stranded.
+- Every question needs a column, even an unreachable one. Rows that are all blank are dropped.
+- Respondents' names needn't be unique. The report also gives the row, as a spreadsheet numbers it.
+- Columns that aren't questions come first in the new sheet. They're never checked for stranded
+  answers, so the report lists them.
+- A question's id can't be blank, repeated or `end`, and a choice can't be blank or repeated. A field
+  that README.md doesn't list is refused.
+- The new sheet is for a program to import, so an answer that starts with `=` isn't guarded against a
+  spreadsheet that would run it.
+- Of a question's `when` and `unless` forms, the one that names fewer questions and answers is
+  written, or `when` in a tie. The two are never mixed, though a mix is sometimes shorter.
+- The output folder's parent has to exist. Name the folder itself, since `.` is refused.
