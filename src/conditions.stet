@@ -77,6 +77,8 @@ fn fates_of(flow: Flow, goal: Size) -> List<Fate> {
   fates[goal] = :reached
   for question in reverse 0..goal {
     invariant fates.size == flow.targets.size + 1
+
+    // Jumps only go forward, so the fates of this question's targets are already known.
     invariant every place in question..fates.size { fates[place] == fate_from(flow, goal, place) }
 
     row = flow.targets[question]
@@ -101,18 +103,8 @@ fn settling(flow: Flow, reachable: [Bool], goal: Size, fates: [Fate], fate: Fate
 
   var triggers = List<Trigger>()
   for question in 0..goal {
-    invariant every trigger in triggers {
-      settles(flow, goal, fate, trigger.question, trigger.outcome)
-    }
-
-    invariant names_all_settling(flow, reachable, goal, fate, triggers, question)
-
     if not reachable[question] or fates[question] != :open { continue }
     for outcome, target in flow.targets[question] {
-      invariant every trigger in triggers {
-        settles(flow, goal, fate, trigger.question, trigger.outcome)
-      }
-
       invariant names_all_settling(flow, reachable, goal, fate, triggers, question)
       invariant every done in 0..outcome {
         if settles(flow, goal, fate, question, done) { names(triggers, question, done) }

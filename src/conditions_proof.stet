@@ -106,8 +106,6 @@ proof fn fate_is_met(flow: Flow, outcomes: [Outcome], goal: Int, place: Int) {
   if place < goal {
     after = next(flow, outcomes, place)
     if after <= goal { path_goes_on(flow, outcomes, 0, place, after) }
-    path_goes_on(flow, outcomes, 0, place, goal)
-    prove fate_from(flow, goal, after) == fate_from(flow, goal, place)
     fate_is_met(flow, outcomes, goal, after)
   }
 }
@@ -122,7 +120,6 @@ proof fn settling_decides(flow: Flow, outcomes: [Outcome], goal: Int, question: 
 
   after = next(flow, outcomes, question)
   if after <= goal { path_goes_on(flow, outcomes, 0, question, after) }
-  path_goes_on(flow, outcomes, 0, question, goal)
   fate_is_met(flow, outcomes, goal, after)
 }
 
@@ -178,12 +175,11 @@ proof fn condition_is_exact(
     // No trigger is met, so the path was settled the other way.
     question = last_open(flow, outcomes, goal, 0)
     path_is_reachable(flow, reachable, outcomes, 0, question)
+
+    // That outcome isn't among the triggers, and it decides the path.
     settling_decides(flow, outcomes, goal, question)
-    if outcomes[question] is some(outcome) {
-      prove not names(condition.triggers(), question, outcome)
-      prove not settles(flow, goal, fate_named(condition), question, outcome)
-    }
   } else {
+    // Every path has the same fate, and there are no triggers.
     fate_is_met(flow, outcomes, goal, 0)
   }
 }

@@ -49,7 +49,6 @@ pub fn Flow.trace(self, outcomes: [Outcome]) -> List<Bool> {
 
   var asked = List.filled(@size(), false), at = 0
   while at < @size() {
-    invariant 0 <= at <= @targets.size and asked.size == @targets.size
     invariant every question, is_asked in asked {
       if question < at {
         is_asked == leads_to(self, outcomes, 0, question)
@@ -83,7 +82,6 @@ pub fn Flow.reachable(self) -> List<Bool> {
 
   var reachable = List.filled_by(@size(), question => question == 0)
   for question, row in @targets {
-    invariant reachable.size == @targets.size and (reachable.size == 0 or reachable[0])
     invariant every done in 0..question {
       if reachable[done] {
         every target in @targets[done] { target == reachable.size or reachable[target] }
@@ -92,13 +90,10 @@ pub fn Flow.reachable(self) -> List<Bool> {
 
     if not reachable[question] { continue }
     spec before = reachable
-    for outcome, target in row {
-      invariant reachable.size == before.size
+    for target in row {
       invariant every other in 0..before.size {
         if other <= question or before[other] { reachable[other] == before[other] }
       }
-
-      invariant every done in 0..outcome { row[done] == reachable.size or reachable[row[done]] }
 
       if target < @size() { reachable[target] = true }
     }

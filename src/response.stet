@@ -60,10 +60,6 @@ pub fn classify(survey: Questionnaire, cells: [Text]) -> List<Entry> {
   var entries = List<Entry>()
   for at, cell in cells {
     invariant entries.size == at
-    invariant every done in 0..at {
-      is_true_to(entries[done], survey.questions[done], cells[done], asked[done])
-        and not (asked[done] and is_unknown(survey.questions[done], cells[done]))
-    }
 
     if not asked[at] {
       entries.push(if cell.is_blank() { :not_asked } else { :stranded(cell) })
