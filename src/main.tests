@@ -1,10 +1,12 @@
 // These tests run the real main on a simulated machine.
 
+import csv
 import json
 import server/scenarios {
   CommandResult, check_all_or_nothing, check_concurrent, read_file, run_command, write_file,
 }
-import ./model { OldQuestion }
+import ./model
+import ./samples { Sample, SmallQuestion }
 
 const example_questions: [u8] = embed "../example/questionnaire.json"
 const example_responses: [u8] = embed "../example/responses.csv"
@@ -110,42 +112,90 @@ test "damaged input is converted or refused, with no panic" (position: u16, new_
   ) catch _ {}
 }
 
-test "all three outputs agree with a model of both tools" (questions: [OldQuestion; model.size]) {
-  rows = model.every_row()
-  var old_sheet = "id,q0,q1,q2,q3,q4\n"
-  for number, cells in rows { old_sheet.add("p{number},{cells.join(",")}\n") }
-  outputs = convert(model.written(questions), old_sheet)
-  converted = json.parse(outputs.questionnaire)
+// `paths` has the ids of the questions that each person was asked.
+fn check_questionnaire(written: Str, sample: Sample, paths: [List<Text>]) {
+  converted = json.parse(written)
+  for person, cells in sample.rows {
+    expect model.new_tool_asks(converted, cells) == paths[person]
+  }
 
-  var new_rows = List<Text>(), stranded = List<Text>(), ever_asked = Set<Text>()
-  for number, cells in rows {
-    asked = model.old_tool_asks(questions, cells)
-    expect model.new_tool_asks(converted, cells) == asked
-    ever_asked.extend(asked)
+  expect converted.at("title").opt_text() == sample.survey.title
+  expect converted.at("questions").items().count() == sample.survey.questions.size
+  for at, question in sample.survey.questions {
+    new = converted.at("questions").item(at)
+    expect new.at("id").text() == question.id and new.at("text").text() == question.text
+    expect new.at("required").bool() == question.required
+    expect new.get("choices").map(list => list.decode<List<Text>>()) == question.choices
+    expect (new.at("show").as_text() == "never") == paths.all(path => not path.has(question.id))
+  }
+}
 
-    var new_row = "p{number}"
-    for at, cell in cells {
-      if not asked.has("q{at}") {
-        new_row.add(",,not_asked")
-        if cell != "" {
-          stranded.push(
-            "  row {number + 2}, respondent \"p{number}\", question \"q{at}\": \"{cell}\""
-          )
-        }
-      } else if cell != "" {
-        new_row.add(",{cell},answered")
+fn other_columns(sample: Sample) -> List<Text> {
+  sample.header.filter(name => sample.survey.questions.all(question => question.id != name))
+}
+
+fn expected_sheet(sample: Sample, paths: [List<Text>]) -> List<List<Text>> {
+  var header = other_columns(sample)
+  for question in sample.survey.questions { header.extend([question.id, "{question.id}.status"]) }
+
+  var rows: List<List<Text>> = [header]
+  for person, cells in sample.rows {
+    var row = other_columns(sample).map(name => sample.cell(person, name))
+    for at, question in sample.survey.questions {
+      if not paths[person].has(question.id) {
+        row.extend(["", "not_asked"])
+      } else if cells[at].is_blank() {
+        row.extend(["", if question.required { "stopped" } else { "skipped" }])
       } else {
-        new_row.add(if questions[at].is_required { ",,stopped" } else { ",,skipped" })
+        row.extend([cells[at], "answered"])
       }
     }
 
-    new_rows.push(new_row)
+    rows.push(row)
   }
 
-  expect outputs.responses.lines()[1..].join("\n") == new_rows.join("\n")
-  reported = outputs.report.lines()
-  expect reported.filter(line => line.starts_with("  row")).join("\n") == stranded.join("\n")
-  for at in 0..model.size {
-    expect reported.has("  \"q{at}\": \"?\"") == not ever_asked.has("q{at}")
+  rows
+}
+
+fn expected_report(sample: Sample, paths: [List<Text>]) -> Text {
+  questions = sample.survey.questions
+  unreachable = questions
+    .filter(question => paths.all(path => not path.has(question.id)))
+    .map(question => "  {json.quote(question.id)}: {json.quote(question.text)}\n")
+
+  var stranded = List<Text>()
+  for person, cells in sample.rows {
+    who = "row {person + 2}, respondent {json.quote(sample.cell(person, sample.header[0]))}"
+    for at, question in questions {
+      if paths[person].has(question.id) or cells[at].is_blank() { continue }
+      stranded.push("  {who}, question {json.quote(question.id)}: {json.quote(cells[at])}\n")
+    }
   }
+
+  others = other_columns(sample).map(name => json.quote(name))
+  "Converted {questions.size.with_noun("question", "questions")}"
+    + " and {paths.size.with_noun("response", "responses")}.\n"
+    + "Other columns, copied unchanged: {others.join(", ")}\n"
+    + "\nUnreachable questions: {counted(unreachable)}"
+    + "\nStranded answers: {counted(stranded)}"
+}
+
+fn counted(lines: [Text]) -> Text {
+  if lines.is_empty() { "none\n" } else { "{lines.size.with_commas()}\n{lines.join("")}" }
+}
+
+fn check_against_model(sample: Sample) {
+  outputs = convert(json.encode(sample.survey), sample.sheet())
+  paths = sample.rows.map(cells => model.old_tool_asks(sample.survey.questions, cells))
+  check_questionnaire(outputs.questionnaire, sample, paths)
+  expect csv.rows(outputs.responses, ',') == expected_sheet(sample, paths)
+  expect outputs.report == expected_report(sample, paths)
+}
+
+test "all three outputs agree with a model of both tools" (questions: [SmallQuestion; 5]) {
+  check_against_model(samples.exhaustive(questions))
+}
+
+test "they agree with it on longer surveys, shuffled columns and awkward text" (seed: u64) {
+  check_against_model(samples.awkward(seed))
 }
