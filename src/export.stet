@@ -49,11 +49,18 @@ fn show_of(condition: Condition, questions: [Question]) -> Show {
   }
 }
 
+// Quotes an id if a reader couldn't otherwise tell where it starts and ends.
+fn id_in_words(id: Str) -> Text {
+  is_unclear =
+    id != id.trim() or id.words().has("is") or id.bytes.any(byte => byte < ' ' or byte is '"' | ',')
+  if is_unclear { json.quote(id) } else { id }
+}
+
 fn Test.in_words(self) -> Text {
   var outcomes = (@chose else []).map(choice => json.quote(choice))
   if @answered == true { outcomes.push("answered") }
   if @skipped == true { outcomes.push("skipped") }
-  "{@question} is {outcomes.join(" or ")}"
+  "{id_in_words(@question)} is {outcomes.join(" or ")}"
 }
 
 fn Show.in_words(self) -> Text {

@@ -50,3 +50,17 @@ test "a condition is also given in words" {
     `unless bye is "no"`,
   ]
 }
+
+fn skip_in_words(question: Text) -> Text {
+  Test { question, chose: none, answered: none, skipped: true }.in_words()
+}
+
+test "an id is quoted if it could be read as part of the condition" {
+  expect skip_in_words("a is skipped, or b") == `"a is skipped, or b" is skipped`
+  expect skip_in_words("what it is") == `"what it is" is skipped`
+  expect skip_in_words("a, or b") == `"a, or b" is skipped`
+  expect skip_in_words(`"a"`) == `"\"a\"" is skipped`
+  expect skip_in_words("a ") == `"a " is skipped`
+  expect skip_in_words("a\nb") == `"a\nb" is skipped`
+  expect skip_in_words("this town") == `this town is skipped`
+}

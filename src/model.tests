@@ -59,3 +59,62 @@ pub fn new_tool_asks(converted: json.Doc, cells: [Text]) -> List<Text> {
 
   given.keys()
 }
+
+// Reads `show_in_words` from the left, as someone typing it into the new tool would.
+type Words { rest: Text }
+
+fn Words.skip(edit self, expected: Str) -> Bool {
+  @rest = copy @rest.strip_prefix(expected) else return false
+  true
+}
+
+// Returns the quoted text that comes next, with its quotes.
+fn Words.quoted(edit self) -> Text? {
+  if not @rest.starts_with(`"`) { return none }
+  var end = 1
+  while @rest[end] != '"' {
+    end += if @rest[end] == '\\' { 2 } else { 1 }
+  }
+
+  text = copy @rest[..end + 1]
+  expect @skip(text)
+  text
+}
+
+fn Words.id(edit self) -> Text {
+  if @quoted() is some(id) { return id }
+  id = copy @rest.cut_text(" is ").0
+  expect @skip(id)
+  json.quote(id)
+}
+
+fn Words.one_test(edit self) -> Text {
+  question = @id()
+  expect @skip(" is ")
+  var choices = List<Text>(), flags = ""
+  loop {
+    if @quoted() is some(choice) {
+      choices.push(choice)
+    } else if @skip("answered") {
+      flags.add(`,"answered":true`)
+    } else {
+      expect @skip("skipped")
+      flags.add(`,"skipped":true`)
+    }
+
+    if not @skip(" or ") { break }
+  }
+
+  chose = if choices.is_empty() { "" } else { ",\"chose\":[{choices.join(",")}]" }
+  `{"question":` + question + chose + flags + "}"
+}
+
+// The `show` that these words stand for, as JSON.
+pub fn typed_in(in_words: Str) -> Text {
+  (keyword, some(rest)) = in_words.cut(' ') else return json.quote(in_words)
+  var words = Words { rest }
+  var tests: List<Text> = [words.one_test()]
+  while words.skip(", or ") { tests.push(words.one_test()) }
+  expect words.rest == ""
+  "\{\"{keyword}\":[{tests.join(",")}]}"
+}
