@@ -68,6 +68,9 @@ fn new_cells(entry: Entry) -> (Str, Str) {
   // Only an answer on the path is written, or counted as one.
   claim if entry is :answered(answer) { result.0 == answer } else { result.0 == "" }
   claim (result.1 == "answered") == (entry is :answered(_))
+  claim (result.1 == "skipped") == (entry is :skipped)
+  claim (result.1 == "stopped") == (entry is :stopped)
+  claim (result.1 == "not_asked") == (entry is :not_asked | :stranded(_))
 
   match entry {
     :answered(answer) => (answer, "answered")
