@@ -5,7 +5,7 @@
 // outcome. So the question is asked when one of the outcomes that settle it as reached was given,
 // or, which is the same, unless one of those that settle it as missed was. Branches that split and
 // join again settle nothing, so neither list mentions them.
-import ./flow { Flow, Outcome, covers_paths, fits, leads_to, next }
+import ./flow { Flow, Outcome, covers_paths, fits, leads_to, next, path_goes_on, path_is_reachable }
 
 part conditions_proof
 

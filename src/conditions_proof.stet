@@ -81,19 +81,6 @@ spec fn keeps_going(flow: Flow, outcomes: [Outcome], goal: Int) -> Bool {
   }
 }
 
-// After a question on the path, the path goes on from where that question leads.
-proof fn path_goes_on(flow: Flow, outcomes: [Outcome], start: Int, question: Int, later: Int) {
-  require fits(flow, outcomes), 0 <= start, 0 <= question < later < flow.targets.size
-  require leads_to(flow, outcomes, start, question)
-  claim leads_to(flow, outcomes, start, later)
-    == leads_to(flow, outcomes, next(flow, outcomes, question), later)
-  decreases question - start
-
-  if start < question {
-    path_goes_on(flow, outcomes, next(flow, outcomes, start), question, later)
-  }
-}
-
 // A path that has been settled meets its fate.
 proof fn fate_is_met(flow: Flow, outcomes: [Outcome], goal: Int, place: Int) {
   require fits(flow, outcomes), 0 <= goal < flow.targets.size, 0 <= place
@@ -134,24 +121,6 @@ spec fn last_open(flow: Flow, outcomes: [Outcome], goal: Int, start: Int) -> Int
 
   after = next(flow, outcomes, start)
   if fate_from(flow, goal, after) == :open { last_open(flow, outcomes, goal, after) } else { start }
-}
-
-proof fn path_is_reachable(
-  flow: Flow,
-  reachable: [Bool],
-  outcomes: [Outcome],
-  start: Int,
-  question: Int,
-) {
-  require fits(flow, outcomes), covers_paths(flow, reachable)
-  require 0 <= start <= question < flow.targets.size
-  require reachable[start], leads_to(flow, outcomes, start, question)
-  claim reachable[question]
-  decreases question - start
-
-  if start < question {
-    path_is_reachable(flow, reachable, outcomes, next(flow, outcomes, start), question)
-  }
 }
 
 // If the versions agree on the earlier questions, a condition holds just when the path reaches it.

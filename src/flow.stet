@@ -1,5 +1,6 @@
 // The old tool's logic, with the words taken out. Questions are numbered from 0, and so are the
 // outcomes of each: the ways in which a person can get past it.
+part flow_proof
 
 // `targets[question][outcome]` is where that outcome leads. The number after the last question's
 // stands for the end of the questionnaire.
@@ -76,9 +77,25 @@ pub spec fn covers_paths(flow: Flow, marks: [Bool]) -> Bool {
     }
 }
 
+// Whether a marked question before `count` has an outcome that leads to `place`.
+spec fn has_way_in(flow: Flow, marks: [Bool], count: Int, place: Int) -> Bool {
+  require count <= marks.size, marks.size == flow.targets.size
+
+  any question in 0..count {
+    marks[question] and any target in flow.targets[question] { target == place }
+  }
+}
+
+// Whether `marks` has all that `covers_paths` asks for, and no more.
+pub spec fn marks_paths(flow: Flow, marks: [Bool]) -> Bool {
+  covers_paths(flow, marks) and every place in 1..marks.size {
+    if marks[place] { has_way_in(flow, marks, place, place) }
+  }
+}
+
 // Says for each question whether any outcomes lead to it.
 pub fn Flow.reachable(self) -> List<Bool> {
-  claim covers_paths(self, result)
+  claim marks_paths(self, result)
 
   var reachable = List.filled_by(@size(), question => question == 0)
   for question, row in @targets {
@@ -88,6 +105,10 @@ pub fn Flow.reachable(self) -> List<Bool> {
       }
     }
 
+    invariant every place in 1..reachable.size {
+      if reachable[place] { has_way_in(self, reachable, question, place) }
+    }
+
     if not reachable[question] { continue }
     spec before = reachable
     for target in row {
@@ -95,11 +116,33 @@ pub fn Flow.reachable(self) -> List<Bool> {
         if other <= question or before[other] { reachable[other] == before[other] }
       }
 
+      invariant every other in 0..before.size {
+        if reachable[other] { before[other] or row.has(other) }
+      }
+
       if target < @size() { reachable[target] = true }
     }
   }
 
   reachable
+}
+
+// Nobody is asked a question that's called unreachable.
+pub proof fn unreachable_is_never_asked(flow: Flow, outcomes: [Outcome], question: Size) {
+  require fits(flow, outcomes), question < flow.targets.size, not flow.reachable()[question]
+  claim not leads_to(flow, outcomes, 0, question)
+
+  if leads_to(flow, outcomes, 0, question) {
+    path_is_reachable(flow, flow.reachable(), outcomes, 0, question)
+  }
+}
+
+// Each of the other questions is asked of someone: the person whose outcomes are `way_to` it.
+pub proof fn reachable_is_asked(flow: Flow, question: Size) {
+  require question < flow.targets.size, flow.reachable()[question]
+  claim leads_to(flow, way_to(flow, flow.reachable(), question), 0, question)
+
+  way_leads_there(flow, flow.reachable(), question)
 }
 
 // Two people who do the same at every question on the path of the first have the same path.
