@@ -5,7 +5,10 @@
 // outcome. So the question is asked when one of the outcomes that settle it as reached was given,
 // or, which is the same, unless one of those that settle it as missed was. Branches that split and
 // join again settle nothing, so neither list mentions them.
-import ./flow { Flow, Outcome, covers_paths, fits, leads_to, next, path_goes_on, path_is_reachable }
+import ./flow {
+  Flow, Outcome, covers_paths, fits, leads_to, next, path_goes_on, path_is_reachable,
+  reachable_is_asked, way_to,
+}
 
 part conditions_proof
 
@@ -59,6 +62,22 @@ pub proof fn both_versions_ask_the_same(flow: Flow, outcomes: [Outcome]) {
   claim shown(derive(flow), outcomes, flow.targets.size) == flow.trace(outcomes)
 
   shown_follows_path(flow, flow.reachable(), derive(flow), outcomes, flow.targets.size)
+}
+
+// The questions whose condition is "never" are exactly the unreachable ones.
+pub proof fn never_means_unreachable(flow: Flow, goal: Size) {
+  require goal < flow.targets.size
+  claim (derive(flow)[goal] is :when([])) == not flow.reachable()[goal]
+
+  if flow.reachable()[goal] {
+    // Someone is asked it, so its condition holds for them.
+    reachable_is_asked(flow, goal)
+    outcomes = way_to(flow, flow.reachable(), goal)
+    shown_follows_path(flow, flow.reachable(), derive(flow), outcomes, goal + 1)
+    prove shown(derive(flow), outcomes, goal + 1)[goal]
+  } else {
+    unreachable_is_missed(flow, flow.reachable(), goal, 0)
+  }
 }
 
 // How many questions and outcomes a reader has to take in.

@@ -1,4 +1,4 @@
-// The proof of `both_versions_ask_the_same`.
+// The proofs of `both_versions_ask_the_same` and `never_means_unreachable`.
 part of conditions
 
 spec fn fate_from(flow: Flow, goal: Int, place: Int) -> Fate {
@@ -177,6 +177,20 @@ proof fn shown_follows_path(
       path_goes_on(flow, outcomes, 0, stop, goal)
     } else {
       condition_is_exact(flow, reachable, conditions[goal], outcomes, earlier)
+    }
+  }
+}
+
+// No path from a reachable question gets to an unreachable one.
+proof fn unreachable_is_missed(flow: Flow, reachable: [Bool], goal: Int, place: Int) {
+  require covers_paths(flow, reachable), 0 <= goal < flow.targets.size, 0 <= place
+  require not reachable[goal], place > goal or reachable[place]
+  claim fate_from(flow, goal, place) == :missed
+  decreases flow.targets.size - place
+
+  if place < goal {
+    prove every target in flow.targets[place] { fate_from(flow, goal, target) == :missed } by {
+      unreachable_is_missed(flow, reachable, goal, target)
     }
   }
 }
