@@ -1,35 +1,80 @@
 // Tells the researchers what was converted, and what they should look at.
 import json
-import ./questionnaire { Questionnaire }
-import ./sheet { Converted }
+import ./questionnaire { Question, Questionnaire }
+import ./sheet { Converted, Stranded }
 
-fn section(title: Str, items: [Text]) -> Text {
-  if items.is_empty() { return "\n{title}: none\n" }
-
-  var text = "\n{title}: {items.size.with_commas()}\n"
-  for item in items { text.add("  {item}\n") }
-  text
-}
+pub spec fn line_count(text: [u8]) -> Int { text.count_of('\n') }
 
 // Text from the inputs is quoted as in JSON, so that each item is one line and loses nothing.
-pub fn to_text(survey: Questionnaire, responses: Converted) -> Text {
-  var unreachable = List<Text>()
+pub fn unreachable_line(question: Question) -> Text {
+  claim line_count(result) == 1
+  claim result.contains(json.quote(question.id))
+
+  "  {json.quote(question.id)}: {json.quote(question.text)}\n"
+}
+
+pub fn stranded_line(stranded: Stranded) -> Text {
+  claim line_count(result) == 1
+  claim result.contains(json.quote(stranded.respondent))
+  claim result.contains(json.quote(stranded.question))
+  claim result.contains(json.quote(stranded.answer))
+
+  who = "row {stranded.row}, respondent {json.quote(stranded.respondent)}"
+  "  {who}, question {json.quote(stranded.question)}: {json.quote(stranded.answer)}\n"
+}
+
+// Returns the positions of the questions to report.
+pub fn unreachable(survey: Questionnaire) -> List<Size> {
+  claim every at in result { at < survey.questions.size }
+  claim every at, is_reachable in survey.flow.reachable() { result.has(at) == not is_reachable }
+
+  var positions = List<Size>()
   for at, is_reachable in survey.flow.reachable() {
-    question = survey.questions[at]
-    if not is_reachable {
-      unreachable.push("{json.quote(question.id)}: {json.quote(question.text)}")
-    }
+    if not is_reachable { positions.push(at) }
   }
 
-  stranded = responses.stranded.map(each => {
-    who = "row {each.row}, respondent {json.quote(each.respondent)}"
-    "{who}, question {json.quote(each.question)}: {json.quote(each.answer)}"
-  })
+  positions
+}
+
+proof fn joining_keeps_lines(lines: [Text]) {
+  claim if every line in lines { line_count(line) == 1 } {
+    line_count(lines.join("")) == lines.size
+  }
+
+  decreases lines.size
+
+  if lines.size > 1 { joining_keeps_lines(lines[..lines.size - 1]) }
+}
+
+fn section(title: Str, lines: [Text]) -> Text {
+  claim every line in lines { result.contains(line) }
+  claim if not title.has('\n') and every line in lines { line_count(line) == 1 } {
+    line_count(result) == 2 + lines.size
+  }
+
+  if lines.is_empty() { return "\n{title}: none\n" }
+  proof joining_keeps_lines(lines)
+  "\n{title}: {lines.size.with_commas()}\n" + lines.join("")
+}
+
+fn unreachable_section(survey: Questionnaire) -> Text {
+  section(
+    "Unreachable questions",
+    unreachable(survey).map(at => unreachable_line(survey.questions[at])),
+  )
+}
+
+pub fn to_text(survey: Questionnaire, responses: Converted) -> Text {
+  claim every at in unreachable(survey) { result.contains(unreachable_line(survey.questions[at])) }
+  claim every each in responses.stranded { result.contains(stranded_line(each)) }
+
+  // Nothing else is listed. The summary and the two headings take two lines each.
+  claim line_count(result) == 6 + unreachable(survey).size + responses.stranded.size
 
   questions = survey.questions.size.with_noun("question", "questions")
   people = responses.respondent_count.with_noun("response", "responses")
   others = responses.other_columns.map(name => json.quote(name)).join(", ")
   "Converted {questions} and {people}.\nOther columns, copied unchanged: {others}\n"
-    + section("Unreachable questions", unreachable)
-    + section("Stranded answers", stranded)
+    + unreachable_section(survey)
+    + section("Stranded answers", responses.stranded.map(each => stranded_line(each)))
 }
