@@ -6,7 +6,7 @@ import ./flow { Flow }
 const end_id = "end"
 
 // A question with no choices takes free text.
-pub data Question { id: Text, text: Text, choices: List<Text>, is_required: Bool }
+pub data Question { id: Text, text: Text, choices: List<Text>, is_required: Bool } where id.size > 0
 
 // A question's outcomes are its choices in order, or a single one for any free text. Skipping it
 // comes after those, unless it's required.

@@ -9,7 +9,24 @@ pub type Entry = answered(Text) | skipped | stopped | not_asked | stranded(Text)
 // An answer on the path that isn't one of its question's choices, so that the path is unknown.
 pub data UnknownChoice { question: Size }
 
+// `Str.is_blank`, for a proof's texts, which have no limit on their size.
+pub spec fn is_blank(cell: [u8]) -> Bool {
+  every char in utf8_chars(cell) { is_blank_char(char) }
+}
+
+// The outcome that a cell stands for.
+pub spec fn outcome_in(question: Question, cell: Text) -> Outcome {
+  claim if result is some(outcome) { outcome < question.outcome_count() }
+
+  if is_blank(cell) and question.is_required { return none }
+  if is_blank(cell) { return question.skip_outcome() }
+  if question.choices.size == 0 { return 0 }
+  position = question.choices.find_where(choice => choice == cell) else return none
+  Size(position)
+}
+
 fn outcome_of(question: Question, cell: Text) -> Outcome {
+  claim result == outcome_in(question, cell)
   claim if result is some(outcome) { outcome < question.outcome_count() }
   claim (result == question.skip_outcome()) == (cell.is_blank() and not question.is_required)
   claim (result is none) == (is_unknown(question, cell) or cell.is_blank() and question.is_required)
@@ -29,10 +46,24 @@ spec fn is_unknown(question: Question, cell: Text) -> Bool {
   not cell.is_blank() and not question.choices.is_empty() and not question.choices.has(cell)
 }
 
-fn outcomes_of(survey: Questionnaire, cells: [Text]) -> List<Outcome> {
+pub spec fn outcomes_in(survey: Questionnaire, cells: [Text]) -> [Outcome] {
   require cells.size == survey.questions.size
   claim fits(survey.flow, result)
-  claim every at, outcome in result { outcome == outcome_of(survey.questions[at], cells[at]) }
+  claim every at, outcome in result { outcome == outcome_in(survey.questions[at], cells[at]) }
+
+  range_list(0, cells.size).map(at => outcome_in(survey.questions[at], cells[at]))
+}
+
+// Whether `question` is on the final path of the person who left these cells.
+pub spec fn is_asked(survey: Questionnaire, cells: [Text], question: Int) -> Bool {
+  require cells.size == survey.questions.size, question < cells.size
+
+  leads_to(survey.flow, outcomes_in(survey, cells), 0, question)
+}
+
+fn outcomes_of(survey: Questionnaire, cells: [Text]) -> List<Outcome> {
+  require cells.size == survey.questions.size
+  claim result == outcomes_in(survey, cells)
 
   List.filled_by(cells.size, at => outcome_of(survey.questions[at], cells[at]))
 }
@@ -41,17 +72,12 @@ fn outcomes_of(survey: Questionnaire, cells: [Text]) -> List<Outcome> {
 pub fn classify(survey: Questionnaire, cells: [Text]) -> List<Entry> {
   require cells.size == survey.questions.size
   claim fails == any at, question in survey.questions {
-    leads_to(survey.flow, outcomes_of(survey, cells), 0, at) and is_unknown(question, cells[at])
+    is_asked(survey, cells, at) and is_unknown(question, cells[at])
   }
 
   claim if succeeds {
     result.size == cells.size and every at, entry in result {
-      is_true_to(
-        entry,
-        survey.questions[at],
-        cells[at],
-        leads_to(survey.flow, outcomes_of(survey, cells), 0, at),
-      )
+      is_true_to(entry, survey.questions[at], cells[at], is_asked(survey, cells, at))
     }
   }
 
@@ -75,13 +101,13 @@ pub fn classify(survey: Questionnaire, cells: [Text]) -> List<Entry> {
 }
 
 // What each kind of entry says about a person.
-spec fn is_true_to(entry: Entry, question: Question, cell: Text, was_asked: Bool) -> Bool {
+pub spec fn is_true_to(entry: Entry, question: Question, cell: Text, was_asked: Bool) -> Bool {
   match entry {
-    :answered(answer) => was_asked and not cell.is_blank() and answer == cell
-    :skipped => was_asked and cell.is_blank() and not question.is_required
-    :stopped => was_asked and cell.is_blank() and question.is_required
-    :not_asked => not was_asked and cell.is_blank()
-    :stranded(answer) => not was_asked and not cell.is_blank() and answer == cell
+    :answered(answer) => was_asked and not is_blank(cell) and answer == cell
+    :skipped => was_asked and is_blank(cell) and not question.is_required
+    :stopped => was_asked and is_blank(cell) and question.is_required
+    :not_asked => not was_asked and is_blank(cell)
+    :stranded(answer) => not was_asked and not is_blank(cell) and answer == cell
   }
 }
 
@@ -94,16 +120,15 @@ pub proof fn stranded_answers_decide_nothing(
 ) {
   require cells.size == survey.questions.size, changed.size == cells.size, question < cells.size
   require every at in 0..cells.size {
-    if leads_to(survey.flow, outcomes_of(survey, cells), 0, at) { changed[at] == cells[at] }
+    if is_asked(survey, cells, at) { changed[at] == cells[at] }
   }
 
-  claim leads_to(survey.flow, outcomes_of(survey, changed), 0, question)
-    == leads_to(survey.flow, outcomes_of(survey, cells), 0, question)
+  claim is_asked(survey, changed, question) == is_asked(survey, cells, question)
 
   only_the_path_steers(
     survey.flow,
-    outcomes_of(survey, cells),
-    outcomes_of(survey, changed),
+    outcomes_in(survey, cells),
+    outcomes_in(survey, changed),
     0,
     question,
   )

@@ -2,7 +2,9 @@
 import csv
 import json
 import ./questionnaire { Questionnaire }
-import ./response { Entry }
+import ./response { Entry, is_asked, is_blank, is_true_to }
+
+part sheet_spec
 
 // `row` is the number that a spreadsheet shows for the respondent.
 pub data Stranded { row: Size, respondent: Text, question: Text, answer: Text }
@@ -12,6 +14,8 @@ pub data Converted {
   respondent_count: Int = 0,
   other_columns: List<Text> = [],
   stranded: List<Stranded> = [],
+  old_header: ProofOnly<List<Text>> = proof_only([]),
+  old_rows: ProofOnly<List<List<Text>>> = proof_only([]),
 }
 
 pub data InvalidResponses { messages: List<Text> }
@@ -22,6 +26,14 @@ fn invalid(message: Str) -> InvalidResponses { InvalidResponses { messages: [mes
 data Columns { questions: List<Size>, others: List<Size> }
 
 fn find_columns(survey: Questionnaire, names: [Text]) -> Columns {
+  claim if succeeds {
+    result.questions.size == survey.questions.size and every at, column in result.questions {
+      column < names.size and names[column] == survey.questions[at].id
+    }
+  }
+
+  claim if succeeds { names.size > 0 }
+
   ids = Set.of(survey.questions.map(question => question.id))
   first = names.first() else fail invalid("there's no header row")
   if ids.has(first) {
@@ -80,19 +92,82 @@ fn new_cells(entry: Entry) -> (Str, Str) {
   }
 }
 
+fn list_stranded(
+  edit stranded: List<Stranded>,
+  survey: Questionnaire,
+  row: Size,
+  respondent: Text,
+  cells: [Text],
+  entries: [Entry],
+) {
+  proved require cells.size == survey.questions.size, entries.size == cells.size
+  proved require every at, entry in entries {
+    is_true_to(entry, survey.questions[at], cells[at], is_asked(survey, cells, at))
+  }
+
+  claim unnumbered(stranded)
+    == unnumbered(old stranded) + stranded_in(survey, respondent, cells, cells.size)
+
+  for at, entry in entries {
+    invariant unnumbered(stranded)
+      == unnumbered(old stranded) + stranded_in(survey, respondent, cells, at)
+
+    if entry is :stranded(answer) {
+      stranded.push(Stranded { row, respondent, question: survey.questions[at].id, answer })
+    }
+  }
+}
+
 fn convert_rows(survey: Questionnaire, source: Str) -> Converted {
+  claim if succeeds { is_sheet(source, result.old_header, result.old_rows) }
+  claim if succeeds {
+    unnumbered(result.stranded) == all_stranded(survey, result.old_header, result.old_rows)
+  }
+
   var reader = csv.named_reader(source, ',')
   columns = find_columns(survey, reader.names)
   var converted = Converted { other_columns: columns.others.map(column => reader.names[column]) }
   var writer = csv.Writer.for_programs(',', line_ending: :lf), problems = List<Text>()
   writer.write_row(new_header(survey, converted.other_columns))
 
+  spec header = reader.names
+  spec whole = csv.table_of(csv.without_bom(source, true), ',')
+  spec var rows: List<List<Text>> = []
+  proof csv.table_splits_at_first_record(header, csv.without_bom(source, true), ',')
   while reader.next() {
+    invariant reader.names == header and reader.separator_byte() == ',' and not reader.is_exact()
+    invariant rows.size < whole.size
+    invariant whole[1 + rows.size..] == csv.table_of(reader.remaining(), ',')
+    invariant csv.has_same_cells([header] + rows, whole[..1 + rows.size])
+    invariant if problems.is_empty() {
+      unnumbered(converted.stranded) == all_stranded(survey, header, rows)
+    }
+
+    spec earlier_rows = rows
+    spec rows = rows + [reader.row]
+    prove rows[..rows.size - 1] == earlier_rows
+    prove all_stranded(survey, header, rows)
+      == all_stranded(survey, header, earlier_rows) + stranded_in(
+        survey,
+        reader.row[0],
+        cells_in(survey, header, reader.row),
+        survey.questions.size,
+      )
+
     // That's how a spreadsheet saves an empty row.
-    if reader.row.all(cell => cell.is_blank()) { continue }
+    if reader.row.all(cell => cell.is_blank()) {
+      proof blanks_are_not_stranded(
+        survey,
+        reader.row[0],
+        cells_in(survey, header, reader.row),
+        survey.questions.size,
+      )
+      continue
+    }
 
     row = reader.row_number
     cells = columns.questions.map(column => reader.row[column])
+    prove cells == cells_in(survey, header, reader.row)
     entries = response.classify(survey, cells) catch unknown {
       answer = json.quote(cells[unknown.question])
       id = json.quote(survey.questions[unknown.question].id)
@@ -100,15 +175,12 @@ fn convert_rows(survey: Questionnaire, source: Str) -> Converted {
       continue
     }
 
+    list_stranded(edit converted.stranded, survey, row, reader.row[0], cells, entries)
     for column in columns.others { writer.write_cell(reader.row[column]) }
-    for at, entry in entries {
+    for entry in entries {
       (value, status) = new_cells(entry)
       writer.write_cell(value)
       writer.write_cell(status)
-      if entry is :stranded(answer) {
-        question = survey.questions[at].id
-        converted.stranded.push(Stranded { row, respondent: reader.row[0], question, answer })
-      }
     }
 
     writer.end_row()
@@ -117,9 +189,18 @@ fn convert_rows(survey: Questionnaire, source: Str) -> Converted {
 
   if not problems.is_empty() { fail InvalidResponses { messages: problems } }
   converted.sheet = writer.take_text()
+  converted.old_header = proof_only(header)
+  converted.old_rows = proof_only(rows)
   converted
 }
 
 pub fn convert(survey: Questionnaire, source: Str) -> Converted {
+  claim if succeeds { is_sheet(source, result.old_header, result.old_rows) }
+
+  // Every stranded answer in the file is listed, in order, and nothing else is.
+  claim if succeeds {
+    unnumbered(result.stranded) == all_stranded(survey, result.old_header, result.old_rows)
+  }
+
   convert_rows(survey, source) catch csv.ParseError(e) { fail invalid("{e}") }
 }
