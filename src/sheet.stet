@@ -1,10 +1,10 @@
 // Converts the old tool's sheet of responses into the new one's.
 import csv
 import json
-import ./questionnaire { Questionnaire }
+import ./questionnaire { Question, Questionnaire }
 import ./response { Entry, is_asked, is_blank, is_true_to }
 
-part sheet_spec
+part sheet_proof, sheet_spec
 
 // `row` is the number that a spreadsheet shows for the respondent.
 pub data Stranded { row: Size, respondent: Text, question: Text, answer: Text }
@@ -16,6 +16,8 @@ pub data Converted {
   stranded: List<Stranded> = [],
   old_header: ProofOnly<List<Text>> = proof_only([]),
   old_rows: ProofOnly<List<List<Text>>> = proof_only([]),
+  new_header: ProofOnly<List<Text>> = proof_only([]),
+  new_rows: ProofOnly<List<List<Text>>> = proof_only([]),
 }
 
 pub data InvalidResponses { messages: List<Text> }
@@ -32,7 +34,10 @@ fn find_columns(survey: Questionnaire, names: [Text]) -> Columns {
     }
   }
 
-  claim if succeeds { names.size > 0 }
+  claim if succeeds {
+    result.others.size > 0
+      and result.others.map(column => Int(column)) == non_questions(survey, names)
+  }
 
   ids = Set.of(survey.questions.map(question => question.id))
   first = names.first() else fail invalid("there's no header row")
@@ -43,7 +48,13 @@ fn find_columns(survey: Questionnaire, names: [Text]) -> Columns {
   }
 
   var by_id = Map<Text, Size>(), others = List<Size>()
+  prove every name in names { ids.has(name) == is_question(survey, name) }
   for column, name in names {
+    invariant others.map(each => Int(each))
+      == range_list(0, column).filter(each => not is_question(survey, names[each]))
+    invariant column == 0 or others.size > 0
+    invariant every id, at in by_id { at < names.size and names[at] == id }
+
     if ids.has(name) { by_id[name] = column } else { others.push(column) }
   }
 
@@ -61,9 +72,13 @@ fn find_columns(survey: Questionnaire, names: [Text]) -> Columns {
 
 // A status has a column of its own, since a marker in the answer's column could also be an answer.
 fn new_header(survey: Questionnaire, other_columns: [Text]) -> List<Text> {
+  claim if succeeds { is_new_header(survey.questions, other_columns, result) }
+
   var header = copy other_columns
   var taken = Set.of(other_columns + survey.questions.map(question => question.id))
-  for question in survey.questions {
+  for at, question in survey.questions {
+    invariant is_new_header(survey.questions[..at], other_columns, header)
+
     status = "{question.id}.status"
     if not taken.add(status) {
       fail invalid("the column {json.quote(status)} has the name that a question's status needs")
@@ -90,6 +105,42 @@ fn new_cells(entry: Entry) -> (Str, Str) {
     :stopped => ("", "stopped")
     :not_asked | :stranded(_) => ("", "not_asked")
   }
+}
+
+fn write_response(edit writer: csv.Writer, row: [Text], others: [Size], entries: [Entry]) {
+  proved require is_plain(writer), writer.is_between_rows(), others.size > 0
+  claim is_plain(writer) and writer.is_between_rows()
+  claim csv.appends_row(
+    writer.pending_text(),
+    (old writer).pending_text(),
+    response_cells(row, others, entries),
+    writer,
+  )
+
+  spec start = writer.pending_text()
+  spec cells = response_cells(row, others, entries)
+  for at, column in others {
+    invariant is_plain(writer) and writer.has_started_row(start, cells, at)
+
+    spec before = writer
+    writer.write_cell(row[column])
+    proof csv.started_row_grows(writer, before, start, cells, at)
+  }
+
+  for at, entry in entries {
+    invariant is_plain(writer) and writer.has_started_row(start, cells, others.size + 2 * at)
+
+    (value, status) = new_cells(entry)
+    spec before_value = writer
+    writer.write_cell(value)
+    proof csv.started_row_grows(writer, before_value, start, cells, others.size + 2 * at)
+    spec before_status = writer
+    writer.write_cell(status)
+    proof csv.started_row_grows(writer, before_status, start, cells, others.size + 2 * at + 1)
+  }
+
+  proof csv.started_row_ends(writer, start, cells)
+  writer.end_row()
 }
 
 fn list_stranded(
@@ -121,6 +172,18 @@ fn list_stranded(
 fn convert_rows(survey: Questionnaire, source: Str) -> Converted {
   claim if succeeds { is_sheet(source, result.old_header, result.old_rows) }
   claim if succeeds {
+    csv.is_written_table(result.sheet, [result.new_header] + result.new_rows, ',', false)
+  }
+
+  claim if succeeds {
+    is_new_header(survey.questions, other_names(survey, result.old_header), result.new_header)
+  }
+
+  claim if succeeds {
+    are_new_rows(survey, result.old_header, filled_rows(result.old_rows), result.new_rows)
+  }
+
+  claim if succeeds {
     unnumbered(result.stranded) == all_stranded(survey, result.old_header, result.old_rows)
   }
 
@@ -128,17 +191,23 @@ fn convert_rows(survey: Questionnaire, source: Str) -> Converted {
   columns = find_columns(survey, reader.names)
   var converted = Converted { other_columns: columns.others.map(column => reader.names[column]) }
   var writer = csv.Writer.for_programs(',', line_ending: :lf), problems = List<Text>()
-  writer.write_row(new_header(survey, converted.other_columns))
+  prove converted.other_columns == other_names(survey, reader.names)
+  top = new_header(survey, converted.other_columns)
+  writer.write_row(top)
+  proof one_more_row(writer, "", [], top)
 
   spec header = reader.names
   spec whole = csv.table_of(csv.without_bom(source, true), ',')
   spec var rows: List<List<Text>> = []
+  spec var new_rows: List<List<Text>> = []
   proof csv.table_splits_at_first_record(header, csv.without_bom(source, true), ',')
   while reader.next() {
     invariant reader.names == header and reader.separator_byte() == ',' and not reader.is_exact()
     invariant rows.size < whole.size
     invariant whole[1 + rows.size..] == csv.table_of(reader.remaining(), ',')
     invariant csv.has_same_cells([header] + rows, whole[..1 + rows.size])
+    invariant has_written(writer, [top] + new_rows)
+    invariant if problems.is_empty() { are_new_rows(survey, header, filled_rows(rows), new_rows) }
     invariant if problems.is_empty() {
       unnumbered(converted.stranded) == all_stranded(survey, header, rows)
     }
@@ -176,14 +245,12 @@ fn convert_rows(survey: Questionnaire, source: Str) -> Converted {
     }
 
     list_stranded(edit converted.stranded, survey, row, reader.row[0], cells, entries)
-    for column in columns.others { writer.write_cell(reader.row[column]) }
-    for entry in entries {
-      (value, status) = new_cells(entry)
-      writer.write_cell(value)
-      writer.write_cell(status)
-    }
-
-    writer.end_row()
+    spec before = writer.pending_text()
+    write_response(edit writer, reader.row, columns.others, entries)
+    spec new_row = response_cells(reader.row, columns.others, entries)
+    prove is_new_row(survey, header, reader.row, new_row)
+    proof one_more_row(writer, before, [top] + new_rows, new_row)
+    spec new_rows = new_rows + [new_row]
     converted.respondent_count += 1
   }
 
@@ -191,11 +258,24 @@ fn convert_rows(survey: Questionnaire, source: Str) -> Converted {
   converted.sheet = writer.take_text()
   converted.old_header = proof_only(header)
   converted.old_rows = proof_only(rows)
+  converted.new_header = proof_only(top)
+  converted.new_rows = proof_only(new_rows)
   converted
 }
 
 pub fn convert(survey: Questionnaire, source: Str) -> Converted {
   claim if succeeds { is_sheet(source, result.old_header, result.old_rows) }
+  claim if succeeds {
+    csv.is_written_table(result.sheet, [result.new_header] + result.new_rows, ',', false)
+  }
+
+  claim if succeeds {
+    is_new_header(survey.questions, other_names(survey, result.old_header), result.new_header)
+  }
+
+  claim if succeeds {
+    are_new_rows(survey, result.old_header, filled_rows(result.old_rows), result.new_rows)
+  }
 
   // Every stranded answer in the file is listed, in order, and nothing else is.
   claim if succeeds {

@@ -53,13 +53,58 @@ pub spec fn unnumbered(stranded: [Stranded]) -> [(Text, Text, Text)] {
   stranded.map(each => (each.respondent, each.question, each.answer))
 }
 
-proof fn blanks_are_not_stranded(
+pub spec fn non_questions(survey: Questionnaire, header: [Text]) -> [Int] {
+  range_list(0, header.size).filter(column => not is_question(survey, header[column]))
+}
+
+pub spec fn is_question(survey: Questionnaire, name: Text) -> Bool {
+  any question in survey.questions { question.id == name }
+}
+
+pub spec fn other_names(survey: Questionnaire, header: [Text]) -> [Text] {
+  non_questions(survey, header).map(column => cell_at(header, column))
+}
+
+pub spec fn is_new_header(questions: [Question], others: [Text], new: [Text]) -> Bool {
+  new.size == others.size + 2 * questions.size
+    and (every at, name in others { new[at] == name })
+    and every at, question in questions {
+      new[others.size + 2 * at] == question.id
+        and new[others.size + 2 * at + 1] == question.id + ".status"
+    }
+}
+
+// The answer and the status that the table in README.md gives for a question.
+pub spec fn new_pair(survey: Questionnaire, cells: [Text], at: Int) -> (Text, Text) {
+  require 0 <= at < cells.size, cells.size == survey.questions.size
+
+  if not is_asked(survey, cells, at) { return ("", "not_asked") }
+  if not is_blank(cells[at]) { return (cells[at], "answered") }
+  if survey.questions[at].is_required { ("", "stopped") } else { ("", "skipped") }
+}
+
+// Whether `new` has the cells of `row` that aren't answers, and then each question's pair.
+pub spec fn is_new_row(survey: Questionnaire, header: [Text], row: [Text], new: [Text]) -> Bool {
+  others = non_questions(survey, header)
+  new.size == others.size + 2 * survey.questions.size
+    and (every at, column in others { new[at] == cell_at(row, column) })
+    and every at in 0..survey.questions.size {
+      (new[others.size + 2 * at], new[others.size + 2 * at + 1])
+        == new_pair(survey, cells_in(survey, header, row), at)
+    }
+}
+
+pub spec fn filled_rows(rows: [List<Text>]) -> [List<Text>] {
+  rows.filter(row => any cell in row { not is_blank(cell) })
+}
+
+// Whether `new_rows` has a row for each of `rows`, in order.
+pub spec fn are_new_rows(
   survey: Questionnaire,
-  respondent: Text,
-  cells: [Text],
-  count: Int,
-) {
-  require 0 <= count <= cells.size, cells.size == survey.questions.size
-  require every cell in cells { is_blank(cell) }
-  claim stranded_in(survey, respondent, cells, count).size == 0
+  header: [Text],
+  rows: [List<Text>],
+  new_rows: [List<Text>],
+) -> Bool {
+  new_rows.size == rows.size
+    and every at, row in rows { is_new_row(survey, header, row, new_rows[at]) }
 }
