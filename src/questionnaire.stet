@@ -2,6 +2,8 @@
 import json { Json }
 import ./flow { Flow }
 
+part questionnaire_spec
+
 // The target of a jump that finishes the questionnaire.
 const end_id = "end"
 
@@ -20,9 +22,9 @@ pub data Questionnaire { title: Text?, questions: List<Question>, flow: Flow }
   where flow.targets.size == questions.size,
     every at, question in questions { flow.targets[at].size == question.outcome_count() }
 
-data WrittenQuestionnaire is Json { title: Text?, questions: List<WrittenQuestion> }
+pub data WrittenQuestionnaire is Json { title: Text?, questions: List<WrittenQuestion> }
 
-data WrittenQuestion is Json {
+pub data WrittenQuestion is Json {
   id: Text,
   text: Text,
   choices: List<Text>?,
@@ -40,8 +42,15 @@ fn WrittenQuestion.invalid(self, reason: Str) -> InvalidQuestionnaire {
 
 // Returns the position that each id stands for, including the end's.
 fn positions_by_id(questions: [WrittenQuestion]) -> Map<Text, Size> {
+  claim succeeds == are_ids_valid(questions)
+  claim if succeeds { are_positions(questions, result) }
+
   var positions = Map<Text, Size>()
   for at, question in questions {
+    invariant are_ids_valid(questions[..at])
+    invariant every done in 0..at { positions.get(questions[done].id) == done }
+    invariant every id, position in positions { position < at and questions[position].id == id }
+
     if question.id.is_blank() { fail question.invalid("an id can't be blank") }
     if question.id == end_id { fail question.invalid("this id is kept for the end") }
     if positions.has(question.id) { fail question.invalid("this id is used twice") }
@@ -54,6 +63,9 @@ fn positions_by_id(questions: [WrittenQuestion]) -> Map<Text, Size> {
 
 // Checks all of a question but where its jumps lead.
 fn WrittenQuestion.checked(self) -> Question {
+  claim succeeds == @is_well_formed()
+  claim if succeeds { @has_words_of(result) }
+
   if @choices is some([]) {
     fail @invalid("it has no choices (leave the list out for free text)")
   }
@@ -63,7 +75,9 @@ fn WrittenQuestion.checked(self) -> Question {
   }
 
   var choices = Set<Text>()
-  for choice in @choices else [] {
+  for at, choice in @choices else [] {
+    invariant choices.keys() == @listed()[..at]
+
     // In a response, a blank choice couldn't be told from a skip.
     if choice.is_blank() { fail @invalid("a choice can't be blank") }
     if not choices.add(choice) {
@@ -82,6 +96,21 @@ fn WrittenQuestion.checked(self) -> Question {
 
 // Returns where each outcome leads, for the question at position `at`.
 fn WrittenQuestion.targets(self, at: Size, positions: Map<Text, Size>) -> List<Size> {
+  claim succeeds
+    == (goes_forward(@next, at, positions)
+      and (@required or goes_forward(@if_skipped, at, positions))
+      and every choice in @listed() { goes_forward(@jumps.get(choice), at, positions) })
+  claim if succeeds and @choices is not some([]) {
+    result.size == max(@listed().size, 1) + Int(not @required) and every outcome, target in result {
+      target > at
+        and if @jump_for(outcome) is some(id) {
+          positions.get(id) == target
+        } else {
+          target == at + 1
+        }
+    }
+  }
+
   usual: Size = @target(@next, at, positions) else at + 1
   var targets = if @choices is some(choices) {
     choices.map(choice => @target(@jumps.get(choice), at, positions) else usual)
@@ -104,18 +133,41 @@ fn WrittenQuestion.target(self, jump: Str?, at: Size, positions: Map<Text, Size>
   target
 }
 
-pub fn parse(source: Str) -> Questionnaire {
-  // Unknown fields are refused, since a misspelled "jumps" would change every path.
-  written = json.decode_strict<WrittenQuestionnaire>(source.trim_prefix("\u{feff}")) catch e {
-    fail InvalidQuestionnaire { message: "{e}" }
+fn resolve(written: WrittenQuestionnaire) -> Questionnaire {
+  claim succeeds == is_valid(written.questions)
+  claim if succeeds {
+    result.title == written.title and is_read_as(written.questions, result)
   }
 
   positions = positions_by_id(written.questions)
   var questions = List<Question>(), targets = List<List<Size>>()
   for at, question in written.questions {
+    invariant questions.size == at and targets.size == at
+    invariant every done in 0..at { is_valid_at(written.questions, done) }
+    invariant every done in 0..at { written.questions[done].has_words_of(questions[done]) }
+    invariant every done in 0..at { are_targets(written.questions, done, targets[done]) }
+
     questions.push(question.checked())
     targets.push(question.targets(at, positions))
   }
 
   Questionnaire { title: written.title, questions, flow: Flow { targets } }
+}
+
+// Unknown fields are refused, since a misspelled "jumps" would change every path.
+pub fn decode(source: Str) -> WrittenQuestionnaire {
+  claim if succeeds {
+    json.means_strictly(json.unmarked(json.unmarked(source)), result)
+  }
+
+  json.decode_strict<WrittenQuestionnaire>(source.trim_prefix("\u{feff}")) catch e {
+    fail InvalidQuestionnaire { message: "{e}" }
+  }
+}
+
+pub fn parse(source: Str) -> Questionnaire {
+  claim if decode(source) returns written { succeeds == is_valid(written.questions) }
+  claim if succeeds { is_read_as(decode(source).questions, result) }
+
+  resolve(decode(source))
 }

@@ -1,0 +1,92 @@
+// What a written questionnaire says, as README.md and NOTES.md describe it.
+part of questionnaire
+
+pub spec fn WrittenQuestion.listed(self) -> [Text] { @choices else [] }
+
+// The id that the user wrote for this outcome, or none to go on to the following question.
+pub spec fn WrittenQuestion.jump_for(self, outcome: Int) -> Text? {
+  if 0 <= outcome < @listed().size { return @jumps.get(@listed()[outcome]) else @next }
+  if outcome == 0 { @next } else { @if_skipped else @next }
+}
+
+// Whether `id` names this position: a question's, or the end's.
+pub spec fn is_named(questions: [WrittenQuestion], position: Int, id: Text) -> Bool {
+  if questions.get(position) is some(question) { return id == question.id }
+  position == questions.size and id == "end"
+}
+
+pub spec fn are_targets(questions: [WrittenQuestion], at: Int, targets: [Size]) -> Bool {
+  require 0 <= at < questions.size
+
+  every outcome, target in targets {
+    if questions[at].jump_for(outcome) is some(id) {
+      is_named(questions, target, id)
+    } else {
+      target == at + 1
+    }
+  }
+}
+
+pub spec fn WrittenQuestion.has_words_of(self, question: Question) -> Bool {
+  question.id == @id
+    and question.text == @text
+    and question.choices == @listed()
+    and question.is_required == @required
+}
+
+// Whether `survey` has these questions, and each of its targets is where the user said to jump.
+pub spec fn is_read_as(questions: [WrittenQuestion], survey: Questionnaire) -> Bool {
+  survey.questions.size == questions.size and every at, question in questions {
+    question.has_words_of(survey.questions[at])
+      and are_targets(questions, at, survey.flow.targets[at])
+  }
+}
+
+pub spec fn are_ids_valid(questions: [WrittenQuestion]) -> Bool {
+  every at, question in questions {
+    not question.id.is_blank()
+      and question.id != "end"
+      and every earlier in 0..at { questions[earlier].id != question.id }
+  }
+}
+
+pub spec fn WrittenQuestion.is_well_formed(self) -> Bool {
+  @choices is not some([])
+    and (not @required or @if_skipped is none)
+    and (every choice, _ in @jumps { @listed().has(choice) })
+    and every at, choice in @listed() {
+      not choice.is_blank() and every earlier in 0..at { @listed()[earlier] != choice }
+    }
+}
+
+// Whether a jump is left out, or names something after `at`.
+pub spec fn is_forward(questions: [WrittenQuestion], at: Int, jump: Text?) -> Bool {
+  id = jump else return true
+  any position in at + 1..questions.size + 1 { is_named(questions, position, id) }
+}
+
+pub spec fn is_valid_at(questions: [WrittenQuestion], at: Int) -> Bool {
+  require 0 <= at < questions.size
+
+  question = questions[at]
+  question.is_well_formed()
+    and is_forward(questions, at, question.next)
+    and is_forward(questions, at, question.if_skipped)
+    and every choice in question.listed() { is_forward(questions, at, question.jumps.get(choice)) }
+}
+
+pub spec fn is_valid(questions: [WrittenQuestion]) -> Bool {
+  are_ids_valid(questions) and every at in 0..questions.size { is_valid_at(questions, at) }
+}
+
+spec fn are_positions(questions: [WrittenQuestion], positions: Map<Text, Size>) -> Bool {
+  positions.get("end") == questions.size
+    and (every at, question in questions { positions.get(question.id) == at })
+    and every id, position in positions { is_named(questions, position, id) }
+}
+
+// `is_forward`, as the code sees it.
+spec fn goes_forward(jump: Text?, at: Int, positions: Map<Text, Size>) -> Bool {
+  id = jump else return true
+  positions.get(id) is some(target) and target > at
+}
