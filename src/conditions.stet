@@ -163,6 +163,10 @@ pub fn derive(flow: Flow) -> List<Condition> {
     every trigger in condition.triggers() { trigger.question < goal }
   }
 
+  claim every condition in result {
+    every trigger in condition.triggers() { trigger.outcome < flow.targets[trigger.question].size }
+  }
+
   reachable = flow.reachable()
   List.filled_by(flow.size(), goal => condition_for(flow, reachable, goal))
 }

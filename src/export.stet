@@ -1,11 +1,13 @@
 // Writes the questionnaire for the new tool.
 import json { Json }
 import ./conditions { Condition, Trigger }
-import ./questionnaire { Question, Questionnaire }
+import ./questionnaire { Question, Questionnaire, are_distinct }
 
-data NewQuestionnaire is Json { title: Text?, questions: List<NewQuestion> }
+part export_spec
 
-data NewQuestion is Json {
+pub data NewQuestionnaire is Json { title: Text?, questions: List<NewQuestion> }
+
+pub data NewQuestion is Json {
   id: Text,
   text: Text,
   choices: List<Text>?,
@@ -14,14 +16,21 @@ data NewQuestion is Json {
   show_in_words: Text,
 }
 
-type Show = always | for_nobody | when(List<Test>) | unless(List<Test>)
+pub type Show = always | for_nobody | when(List<Test>) | unless(List<Test>)
 
 Show is Json { for_nobody as "never" }
 
 // Passes if the question was shown and had any of these outcomes. A flag is true or left out.
-data Test is Json { question: Text, chose: List<Text>?, answered: Bool?, skipped: Bool? }
+pub data Test is Json { question: Text, chose: List<Text>?, answered: Bool?, skipped: Bool? }
 
 fn test_of(question: Question, triggers: [Trigger]) -> Test {
+  proved require question.has_distinct_choices()
+  proved require every trigger in triggers { trigger.outcome < question.outcome_count() }
+  claim result.question == question.id
+  claim every outcome in 0..question.outcome_count() {
+    result.lists(question, outcome) == any trigger in triggers { trigger.outcome == outcome }
+  }
+
   answers = triggers.filter(trigger => trigger.outcome != question.skip_outcome())
   var named = Test { question: question.id, chose: none, answered: none, skipped: none }
   if answers.size < triggers.size { named.skipped = true }
@@ -36,11 +45,29 @@ fn test_of(question: Question, triggers: [Trigger]) -> Test {
   named
 }
 
-fn show_of(condition: Condition, questions: [Question]) -> Show {
-  tests = condition.triggers()
-    .chunks_by(trigger => trigger.question)
-    .map(triggers => test_of(questions[triggers[0].question], triggers))
+fn tests_of(triggers: [Trigger], questions: [Question]) -> List<Test> {
+  proved require are_distinct(questions), are_about(triggers, questions)
+  claim are_tests_for(result, triggers, questions)
 
+  runs = triggers.chunks_by(trigger => trigger.question)
+  prove every run in runs {
+    every trigger in run {
+      triggers.has(trigger) and trigger.question == run[0].question
+    }
+  }
+
+  prove every trigger in triggers {
+    any run in runs { run.has(trigger) }
+  }
+
+  runs.map(run => test_of(questions[run[0].question], run))
+}
+
+fn show_of(condition: Condition, earlier: [Question]) -> Show {
+  proved require are_distinct(earlier), are_about(condition.triggers(), earlier)
+  claim result.says(condition, earlier)
+
+  tests = tests_of(condition.triggers(), earlier)
   match condition {
     :when([]) => :for_nobody
     :unless([]) => :always
@@ -72,12 +99,13 @@ fn Show.in_words(self) -> Text {
   }
 }
 
-pub fn to_json(survey: Questionnaire, conditions: [Condition]) -> Text {
-  require conditions.size == survey.questions.size
+fn new_questionnaire(survey: Questionnaire, conditions: [Condition]) -> NewQuestionnaire {
+  proved require can_export(survey, conditions)
+  claim is_export_of(result, survey, conditions)
 
   var questions = List<NewQuestion>()
   for at, question in survey.questions {
-    show = show_of(conditions[at], survey.questions)
+    show = show_of(conditions[at], survey.questions[..at])
     questions.push(NewQuestion {
       id: question.id,
       text: question.text,
@@ -88,5 +116,13 @@ pub fn to_json(survey: Questionnaire, conditions: [Condition]) -> Text {
     })
   }
 
-  json.pretty(json.encode(NewQuestionnaire { title: survey.title, questions })) + "\n"
+  NewQuestionnaire { title: survey.title, questions }
+}
+
+pub fn to_json(survey: Questionnaire, conditions: [Condition]) -> Text {
+  proved require can_export(survey, conditions)
+  claim json.try_decode<NewQuestionnaire>(result) is some(new)
+    and is_export_of(new, survey, conditions)
+
+  json.pretty(json.encode(new_questionnaire(survey, conditions))) + "\n"
 }

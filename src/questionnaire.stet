@@ -167,6 +167,7 @@ pub fn decode(source: Str) -> WrittenQuestionnaire {
 
 pub fn parse(source: Str) -> Questionnaire {
   claim if decode(source) returns written { succeeds == is_valid(written.questions) }
+  claim if succeeds { are_distinct(result.questions) }
   claim if succeeds { is_read_as(decode(source).questions, result) }
 
   resolve(decode(source))

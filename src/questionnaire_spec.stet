@@ -42,6 +42,20 @@ pub spec fn is_read_as(questions: [WrittenQuestion], survey: Questionnaire) -> B
   }
 }
 
+pub spec fn Question.has_distinct_choices(self) -> Bool {
+  every at, choice in @choices {
+    every earlier in 0..at { @choices[earlier] != choice }
+  }
+}
+
+// Whether an id stands for one question, and each of its choices for one outcome.
+pub spec fn are_distinct(questions: [Question]) -> Bool {
+  every at, question in questions {
+    question.has_distinct_choices()
+      and every earlier in 0..at { questions[earlier].id != question.id }
+  }
+}
+
 pub spec fn are_ids_valid(questions: [WrittenQuestion]) -> Bool {
   every at, question in questions {
     not question.id.is_blank()

@@ -1,0 +1,87 @@
+// What it takes for a written `show` to say the same as a condition.
+part of export
+
+// Whether the test passes for this outcome of its question.
+pub spec fn Test.lists(self, question: Question, outcome: Int) -> Bool {
+  if outcome == question.skip_outcome() { return @skipped == true }
+  @answered == true
+    or (question.choices.get(outcome) is some(choice)
+      and @chose is some(chose)
+      and chose.has(choice))
+}
+
+// Whether each trigger is an outcome of one of these questions.
+pub spec fn are_about(triggers: [Trigger], questions: [Question]) -> Bool {
+  every trigger in triggers {
+    trigger.question < questions.size
+      and trigger.outcome < questions[trigger.question].outcome_count()
+  }
+}
+
+// Whether the tests mention only these questions, and pass for just the triggers' outcomes.
+pub spec fn are_tests_for(tests: [Test], triggers: [Trigger], questions: [Question]) -> Bool {
+  (every each in tests {
+    any question in questions { question.id == each.question }
+  })
+    and every at, question in questions {
+      every outcome in 0..question.outcome_count() {
+        is_tested(tests, question, outcome) == is_trigger(triggers, at, outcome)
+      }
+    }
+}
+
+pub spec fn is_tested(tests: [Test], question: Question, outcome: Int) -> Bool {
+  any each in tests {
+    each.question == question.id and each.lists(question, outcome)
+  }
+}
+
+pub spec fn is_trigger(triggers: [Trigger], question: Int, outcome: Int) -> Bool {
+  any trigger in triggers { trigger.question == question and trigger.outcome == outcome }
+}
+
+pub spec fn Show.tests(self) -> [Test] {
+  match self {
+    :always | :for_nobody => []
+    :when(tests) | :unless(tests) => tests
+  }
+}
+
+pub spec fn Show.says(self, condition: Condition, earlier: [Question]) -> Bool {
+  are_tests_for(@tests(), condition.triggers(), earlier) and match self {
+    :always => condition is :unless([])
+    :for_nobody => condition is :when([])
+    :when(_) => condition is :when([_, ..])
+    :unless(_) => condition is :unless([_, ..])
+  }
+}
+
+pub spec fn can_export(survey: Questionnaire, conditions: [Condition]) -> Bool {
+  are_distinct(survey.questions)
+    and conditions.size == survey.questions.size
+    and every at, condition in conditions {
+      are_about(condition.triggers(), survey.questions[..at])
+    }
+}
+
+pub spec fn NewQuestion.has_words_of(self, question: Question) -> Bool {
+  @id == question.id
+    and @text == question.text
+    and (@choices else []) == question.choices
+    and @required == question.is_required
+}
+
+pub spec fn is_export_of(
+  new: NewQuestionnaire,
+  survey: Questionnaire,
+  conditions: [Condition],
+) -> Bool {
+  require conditions.size == survey.questions.size
+
+  new.title == survey.title
+    and new.questions.size == survey.questions.size
+    and every at, question in new.questions {
+      question.has_words_of(survey.questions[at])
+        and question.show.says(conditions[at], survey.questions[..at])
+    }
+}
