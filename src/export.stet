@@ -26,7 +26,7 @@ pub data Test is Json { question: Text, chose: List<Text>?, answered: Bool?, ski
 fn test_of(question: Question, triggers: [Trigger]) -> Test {
   proved require question.has_distinct_choices()
   proved require every trigger in triggers { trigger.outcome < question.outcome_count() }
-  claim result.question == question.id
+  claim result.question == question.id and result.suits(question)
   claim every outcome in 0..question.outcome_count() {
     result.lists(question, outcome) == any trigger in triggers { trigger.outcome == outcome }
   }

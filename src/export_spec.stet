@@ -10,6 +10,11 @@ pub spec fn Test.lists(self, question: Question, outcome: Int) -> Bool {
       and chose.has(choice))
 }
 
+// A test of free text has no `chose`, and one of a question with choices has no `answered`.
+pub spec fn Test.suits(self, question: Question) -> Bool {
+  if question.choices.size == 0 { @chose is none } else { @answered is none }
+}
+
 // Whether each trigger is an outcome of one of these questions.
 pub spec fn are_about(triggers: [Trigger], questions: [Question]) -> Bool {
   every trigger in triggers {
@@ -23,6 +28,11 @@ pub spec fn are_tests_for(tests: [Test], triggers: [Trigger], questions: [Questi
   (every each in tests {
     any question in questions { question.id == each.question }
   })
+    and (every each in tests {
+      every question in questions {
+        if question.id == each.question { each.suits(question) }
+      }
+    })
     and every at, question in questions {
       every outcome in 0..question.outcome_count() {
         is_tested(tests, question, outcome) == is_trigger(triggers, at, outcome)
@@ -68,6 +78,7 @@ pub spec fn NewQuestion.has_words_of(self, question: Question) -> Bool {
   @id == question.id
     and @text == question.text
     and (@choices else []) == question.choices
+    and @choices is not some([])
     and @required == question.is_required
 }
 

@@ -1,13 +1,15 @@
 import cli
 import file_trees
 import io
+import json
 import printf
 import system
 import ./conditions
-import ./export
+import ./export { NewQuestionnaire }
 import ./questionnaire { InvalidQuestionnaire }
 import ./report
 import ./sheet { InvalidResponses }
+import ./tools
 
 // Converts a questionnaire with forward jumps into one with display conditions, and carries its
 // responses across.
@@ -24,10 +26,40 @@ Options is cli.Cli {
 data Outputs { questionnaire: Text, responses: Text, report: Text }
 
 fn convert(questionnaire_source: Str, responses_source: Str) -> Outputs {
+  // The same answers lead through the same questions, in the same order, in both files.
+  claim if succeeds {
+    questionnaire.decode(questionnaire_source) returns written
+      and json.try_decode<NewQuestionnaire>(result.questionnaire) is some(new)
+      and every cells: List<Text> {
+        if cells.size == written.questions.size {
+          tools.ask_the_same(written.questions, new.questions, cells)
+        }
+      }
+  }
+
+  // A condition only mentions earlier questions.
+  claim if succeeds {
+    json.try_decode<NewQuestionnaire>(result.questionnaire) is some(new)
+      and tools.only_look_back(new.questions)
+  }
+
   survey = questionnaire.parse(questionnaire_source)
   converted = sheet.convert(survey, responses_source)
+  exported = export.to_json(survey, conditions.derive(survey.flow))
+  spec given = questionnaire.decode(questionnaire_source).questions
+  prove every saved: NewQuestionnaire {
+    every cells: List<Text> {
+      if cells.size == given.size
+          and export.is_export_of(saved, survey, conditions.derive(survey.flow)) {
+        tools.ask_the_same(given, saved.questions, cells)
+      }
+    }
+  } by {
+    tools.both_tools_ask_the_same(given, survey, saved, cells)
+  }
+
   Outputs {
-    questionnaire: export.to_json(survey, conditions.derive(survey.flow)),
+    questionnaire: exported,
     report: report.to_text(survey, converted),
     responses: take converted.sheet,
   }

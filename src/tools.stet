@@ -1,0 +1,107 @@
+// What each survey tool does with its own file, in terms of ids and answers as people write them.
+// None of this is run. It's what main's claims mean by "asks".
+import ./conditions { Condition, both_versions_ask_the_same, derive, holds, is_met, shown }
+import ./export {
+  NewQuestion, NewQuestionnaire, Show, Test, are_about, can_export, is_export_of, is_tested,
+  is_trigger,
+}
+import ./flow { Outcome, leads_to, next }
+import ./questionnaire { Question, Questionnaire, WrittenQuestion, is_read_as, is_valid }
+import ./response { is_asked, is_blank, outcome_in, outcomes_in }
+
+part tools_proof
+
+// Whether either tool lets someone go on from a question with this in its cell.
+pub spec fn gets_past(choices: List<Text>?, is_required: Bool, cell: Text) -> Bool {
+  if is_blank(cell) { return not is_required }
+  listed = choices else return true
+  listed.has(cell)
+}
+
+// Where the old tool goes from the question at `at`. No question has the id "end".
+pub spec fn old_tool_goes(questions: [WrittenQuestion], at: Int, cell: Text) -> Int {
+  require 0 <= at < questions.size
+
+  question = questions[at]
+  if not gets_past(question.choices, question.required, cell) { return questions.size }
+  own_jump: Text? = if is_blank(cell) { question.if_skipped } else { question.jumps.get(cell) }
+  jump = own_jump else question.next
+  id = jump else return at + 1
+  questions.find_where(each => each.id == id) else questions.size
+}
+
+// Whether the old tool gets from `start` to `goal`.
+pub spec fn old_tool_asks(
+  questions: [WrittenQuestion],
+  cells: [Text],
+  start: Int,
+  goal: Int,
+) -> Bool {
+  require cells.size == questions.size, 0 <= start, goal < questions.size
+  decreases questions.size - start
+
+  if start >= goal { return start == goal }
+  after = old_tool_goes(questions, start, cells[start])
+  after > start and old_tool_asks(questions, cells, after, goal)
+}
+
+pub spec fn accepts(check: Test, cell: Text) -> Bool {
+  if is_blank(cell) { return check.skipped == true }
+  check.answered == true or (check.chose is some(chose) and chose.has(cell))
+}
+
+// `earlier` says which of the questions so far were shown.
+pub spec fn any_passes(
+  checks: [Test],
+  questions: [NewQuestion],
+  cells: [Text],
+  earlier: [Bool],
+) -> Bool {
+  require earlier.size <= questions.size, cells.size == questions.size
+
+  any at, was_shown in earlier {
+    was_shown and any check in checks {
+      check.question == questions[at].id and accepts(check, cells[at])
+    }
+  }
+}
+
+// Which of the first `count` questions the new tool asks.
+pub spec fn new_tool_asks(questions: [NewQuestion], cells: [Text], count: Int) -> [Bool] {
+  require 0 <= count <= questions.size, cells.size == questions.size
+  claim result.size == count
+
+  if count == 0 { return [] }
+  earlier = new_tool_asks(questions, cells, count - 1)
+  has_stopped = any at, was_shown in earlier {
+    was_shown and not gets_past(questions[at].choices, questions[at].required, cells[at])
+  }
+
+  is_shown = match questions[count - 1].show {
+    :always => true
+    :for_nobody => false
+    :when(checks) => any_passes(checks, questions, cells, earlier)
+    :unless(checks) => not any_passes(checks, questions, cells, earlier)
+  }
+
+  earlier + [is_shown and not has_stopped]
+}
+
+// Whether these answers lead through the same questions, in the same order, in both tools.
+pub spec fn ask_the_same(written: [WrittenQuestion], new: [NewQuestion], cells: [Text]) -> Bool {
+  require cells.size == written.size
+
+  new.size == written.size and every at, is_shown in new_tool_asks(new, cells, new.size) {
+    new[at].id == written[at].id and is_shown == old_tool_asks(written, cells, 0, at)
+  }
+}
+
+// Whether each test names an earlier question, and no other.
+pub spec fn only_look_back(questions: [NewQuestion]) -> Bool {
+  every at, question in questions {
+    every check in question.show.tests() {
+      (any earlier in 0..at { questions[earlier].id == check.question })
+        and every later in at..questions.size { questions[later].id != check.question }
+    }
+  }
+}
