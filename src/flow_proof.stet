@@ -87,3 +87,22 @@ pub proof fn way_leads_there(flow: Flow, marks: [Bool], place: Int) {
     path_goes_on(flow, way, 0, question, place)
   }
 }
+
+// Someone who goes on where another stopped is asked all that the other was.
+pub proof fn going_on_loses_nothing(
+  flow: Flow,
+  first: [Outcome],
+  second: [Outcome],
+  start: Int,
+  question: Int,
+) {
+  require fits(flow, first), fits(flow, second), 0 <= start, question < flow.targets.size
+  require every at, outcome in first { outcome is none or second[at] == outcome }
+  require leads_to(flow, first, start, question)
+  claim leads_to(flow, second, start, question)
+  decreases flow.targets.size - start
+
+  if start < question {
+    going_on_loses_nothing(flow, first, second, next(flow, first, start), question)
+  }
+}

@@ -43,6 +43,18 @@ fn convert(questionnaire_source: Str, responses_source: Str) -> Outputs {
       and tools.only_look_back(new.questions)
   }
 
+  // The questions that get "never" are those that are reported as unreachable.
+  claim if succeeds {
+    questionnaire.parse(questionnaire_source) returns parsed
+      and json.try_decode<NewQuestionnaire>(result.questionnaire) is some(new)
+      and (every at, question in new.questions {
+        (question.show is :for_nobody) == report.unreachable(parsed).has(at)
+      })
+      and every at in report.unreachable(parsed) {
+        result.report.contains(report.unreachable_line(parsed.questions[at]))
+      }
+  }
+
   survey = questionnaire.parse(questionnaire_source)
   converted = sheet.convert(survey, responses_source)
   exported = export.to_json(survey, conditions.derive(survey.flow))
@@ -56,6 +68,12 @@ fn convert(questionnaire_source: Str, responses_source: Str) -> Outputs {
     }
   } by {
     tools.both_tools_ask_the_same(given, survey, saved, cells)
+  }
+
+  prove every at in 0..survey.questions.size {
+    (conditions.derive(survey.flow)[at] is :when([])) == not survey.flow.reachable()[at]
+  } by {
+    conditions.never_means_unreachable(survey.flow, at)
   }
 
   Outputs {

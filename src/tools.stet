@@ -5,7 +5,10 @@ import ./export {
   NewQuestion, NewQuestionnaire, Show, Test, are_about, can_export, is_export_of, is_tested,
   is_trigger,
 }
-import ./flow { Outcome, leads_to, next }
+import ./flow {
+  going_on_loses_nothing, leads_to, next, reachable_is_asked, unreachable_is_never_asked, way_to,
+  marks_paths,
+}
 import ./questionnaire { Question, Questionnaire, WrittenQuestion, is_read_as, is_valid }
 import ./response { is_asked, is_blank, outcome_in, outcomes_in }
 
@@ -104,4 +107,47 @@ pub spec fn only_look_back(questions: [NewQuestion]) -> Bool {
         and every later in at..questions.size { questions[later].id != check.question }
     }
   }
+}
+
+// No answers lead to a question that's called unreachable.
+pub proof fn no_answers_lead_to_unreachable(
+  written: [WrittenQuestion],
+  survey: Questionnaire,
+  cells: [Text],
+  goal: Size,
+) {
+  require is_valid(written), is_read_as(written, survey), cells.size == written.size
+  require goal < written.size, not survey.flow.reachable()[goal]
+  claim not old_tool_asks(written, cells, 0, goal)
+
+  old_tool_follows_the_flow(written, survey, cells, 0, goal)
+  unreachable_is_never_asked(survey.flow, outcomes_in(survey, cells), goal)
+}
+
+// For each of the others, there are answers that do.
+pub proof fn some_answers_lead_to_reachable(
+  written: [WrittenQuestion],
+  survey: Questionnaire,
+  goal: Size,
+) {
+  require is_valid(written), is_read_as(written, survey)
+  require goal < written.size, survey.flow.reachable()[goal]
+  claim old_tool_asks(
+    written,
+    cells_for(survey.questions, way_to(survey.flow, survey.flow.reachable(), goal)),
+    0,
+    goal,
+  )
+
+  way = way_to(survey.flow, survey.flow.reachable(), goal)
+  cells = cells_for(survey.questions, way)
+  reachable_is_asked(survey.flow, goal)
+  prove every at in 0..way.size {
+    way[at] is none or outcomes_in(survey, cells)[at] == way[at]
+  } by {
+    each_outcome_has_a_cell(written[at], survey.questions[at], way[at] else 0)
+  }
+
+  going_on_loses_nothing(survey.flow, way, outcomes_in(survey, cells), 0, goal)
+  old_tool_follows_the_flow(written, survey, cells, 0, goal)
 }

@@ -153,3 +153,22 @@ pub proof fn both_tools_ask_the_same(
     old_tool_follows_the_flow(written, survey, cells, 0, at)
   }
 }
+
+pub spec fn cell_for(question: Question, outcome: Int) -> Text {
+  if outcome == question.skip_outcome() { "" } else { question.choices.get(outcome) else "x" }
+}
+
+// Answers that have these outcomes.
+pub spec fn cells_for(questions: [Question], outcomes: [Size?]) -> [Text] {
+  require outcomes.size == questions.size
+  claim result.size == questions.size
+
+  range_list(0, questions.size).map(at => cell_for(questions[at], outcomes[at] else 0))
+}
+
+proof fn each_outcome_has_a_cell(written: WrittenQuestion, question: Question, outcome: Int) {
+  require written.is_well_formed(),
+    written.has_words_of(question),
+    0 <= outcome < question.outcome_count()
+  claim outcome_in(question, cell_for(question, outcome)) is some(given) and given == outcome
+}
