@@ -23,6 +23,19 @@ Options is cli.Cli {
   questionnaire as "QUESTIONNAIRE", responses as "RESPONSES", out as "-o --out FOLDER"
 }
 
+// Files are written only as one whole folder, and only after both inputs have been converted.
+claim never uses files except [
+  io.read_text,
+  file_trees.save_tree_with,
+  file_trees.TreeWriter.add_file,
+]
+
+claim before save(_, outputs) {
+  any convert(_, _) returned converted { converted == outputs }
+}
+
+claim never uses file_trees.save_tree_with except [save]
+
 data Outputs { questionnaire: Text, responses: Text, report: Text }
 
 fn convert(questionnaire_source: Str, responses_source: Str) -> Outputs {
@@ -53,6 +66,16 @@ fn convert(questionnaire_source: Str, responses_source: Str) -> Outputs {
       and every at in report.unreachable(parsed) {
         result.report.contains(report.unreachable_line(parsed.questions[at]))
       }
+  }
+
+  // The sheet is the one that `sheet.convert` vouches for, and each answer that it drops is
+  // reported.
+  claim if succeeds {
+    questionnaire.parse(questionnaire_source) returns parsed
+      and sheet.convert(parsed, responses_source) returns responses
+      and result.responses == responses.sheet
+      and (every each in responses.stranded { result.report.contains(report.stranded_line(each)) })
+      and result.report == report.to_text(parsed, responses)
   }
 
   survey = questionnaire.parse(questionnaire_source)

@@ -47,6 +47,16 @@ test "the example is converted" with scenarios {
   })
 }
 
+test "each output is saved whole, under its own name" with scenarios {
+  outputs = convert(example_questions.utf8_lossy(), example_responses.utf8_lossy())
+  with_example(() => {
+    expect run_command(command).exit_code == 0
+    expect read_file("new/questionnaire.json") == outputs.questionnaire
+    expect read_file("new/responses.csv") == outputs.responses
+    expect read_file("new/report.txt") == outputs.report
+  })
+}
+
 test "invalid input exits with 1, and nothing is written" with scenarios {
   with_example(() => {
     write_file("back.json", `{"questions": [{"id": "a", "text": "", "next": "a"}]}`)

@@ -34,6 +34,17 @@ test "a stranded answer is listed, and left out of the sheet" {
     == [Stranded { row: 3, respondent: "ann", question: "make", answer: "Kia" }]
 }
 
+test "respondents with the same name, or none, are told apart by their rows" {
+  result = converted("id,car,make\nann,no,Kia\n,,\nann,no,Kia\n,,Kia\n")
+  expect result.respondent_count == 3
+  expect result.stranded.map(each => "{each.row} {each.respondent}") == ["2 ann", "4 ann", "5 "]
+}
+
+test "columns with no heading are carried across" {
+  expect converted(",car,,make\n1,no,x,\n").sheet
+    == ",,car,car.status,make,make.status\n1,x,no,answered,,not_asked\n"
+}
+
 test "columns are found by name, and the others are carried across" {
   result = converted("id,make,date,car\n007,Kia,May,yes\n")
   expect result.sheet

@@ -49,3 +49,16 @@ proof fn blanks_are_not_stranded(
   require every cell in cells { is_blank(cell) }
   claim stranded_in(survey, respondent, cells, count).size == 0
 }
+
+proof fn stranded_in_has_each(
+  survey: Questionnaire,
+  respondent: Text,
+  cells: [Text],
+  at: Int,
+  count: Int,
+) {
+  require 0 <= at < count <= cells.size, cells.size == survey.questions.size
+  require is_stranded(survey, cells, at)
+  claim stranded_in(survey, respondent, cells, count)
+    .has((respondent, survey.questions[at].id, cells[at]))
+}

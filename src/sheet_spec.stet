@@ -49,6 +49,34 @@ pub spec fn all_stranded(
     + stranded_in(survey, cell_at(row, 0), cells_in(survey, header, row), survey.questions.size)
 }
 
+// That list misses no stranded answer, whichever row and question it's in.
+pub proof fn all_stranded_has_each(
+  survey: Questionnaire,
+  header: [Text],
+  rows: [List<Text>],
+  person: Int,
+  at: Int,
+) {
+  require 0 <= person < rows.size, 0 <= at < survey.questions.size
+  require is_stranded(survey, cells_in(survey, header, rows[person]), at)
+  claim all_stranded(survey, header, rows).has(
+    (cell_at(rows[person], 0), survey.questions[at].id, cells_in(survey, header, rows[person])[at])
+  )
+  decreases rows.size
+
+  if person < rows.size - 1 {
+    all_stranded_has_each(survey, header, rows[..rows.size - 1], person, at)
+  } else {
+    stranded_in_has_each(
+      survey,
+      cell_at(rows[person], 0),
+      cells_in(survey, header, rows[person]),
+      at,
+      survey.questions.size,
+    )
+  }
+}
+
 pub spec fn unnumbered(stranded: [Stranded]) -> [(Text, Text, Text)] {
   stranded.map(each => (each.respondent, each.question, each.answer))
 }
