@@ -74,7 +74,6 @@ pub proof fn never_means_unreachable(flow: Flow, goal: Size) {
     reachable_is_asked(flow, goal)
     outcomes = way_to(flow, flow.reachable(), goal)
     shown_follows_path(flow, flow.reachable(), derive(flow), outcomes, goal + 1)
-    prove shown(derive(flow), outcomes, goal + 1)[goal]
   } else {
     unreachable_is_missed(flow, flow.reachable(), goal, 0)
   }
@@ -95,8 +94,6 @@ fn fates_of(flow: Flow, goal: Size) -> List<Fate> {
   var fates = List.filled(flow.size() + 1, Fate.missed)
   fates[goal] = :reached
   for question in reverse 0..goal {
-    invariant fates.size == flow.targets.size + 1
-
     // Jumps only go forward, so the fates of this question's targets are already known.
     invariant every place in question..fates.size { fates[place] == fate_from(flow, goal, place) }
 
@@ -124,7 +121,6 @@ fn settling(flow: Flow, reachable: [Bool], goal: Size, fates: [Fate], fate: Fate
   for question in 0..goal {
     if not reachable[question] or fates[question] != :open { continue }
     for outcome, target in flow.targets[question] {
-      invariant names_all_settling(flow, reachable, goal, fate, triggers, question)
       invariant every done in 0..outcome {
         if settles(flow, goal, fate, question, done) { names(triggers, question, done) }
       }

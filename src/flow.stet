@@ -116,10 +116,6 @@ pub fn Flow.reachable(self) -> List<Bool> {
         if other <= question or before[other] { reachable[other] == before[other] }
       }
 
-      invariant every other in 0..before.size {
-        if reachable[other] { before[other] or row.has(other) }
-      }
-
       if target < @size() { reachable[target] = true }
     }
   }

@@ -144,7 +144,6 @@ fn resolve(written: WrittenQuestionnaire) -> Questionnaire {
   for at, question in written.questions {
     invariant questions.size == at and targets.size == at
     invariant every done in 0..at { is_valid_at(written.questions, done) }
-    invariant every done in 0..at { written.questions[done].has_words_of(questions[done]) }
     invariant every done in 0..at { are_targets(written.questions, done, targets[done]) }
 
     questions.push(question.checked())

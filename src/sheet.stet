@@ -14,6 +14,8 @@ pub data Converted {
   respondent_count: Int = 0,
   other_columns: List<Text> = [],
   stranded: List<Stranded> = [],
+
+  // The cells that were read and written, for the claims to speak of.
   old_header: ProofOnly<List<Text>> = proof_only([]),
   old_rows: ProofOnly<List<List<Text>>> = proof_only([]),
   new_header: ProofOnly<List<Text>> = proof_only([]),
@@ -76,9 +78,7 @@ fn new_header(survey: Questionnaire, other_columns: [Text]) -> List<Text> {
 
   var header = copy other_columns
   var taken = Set.of(other_columns + survey.questions.map(question => question.id))
-  for at, question in survey.questions {
-    invariant is_new_header(survey.questions[..at], other_columns, header)
-
+  for question in survey.questions {
     status = "{question.id}.status"
     if not taken.add(status) {
       fail invalid("the column {json.quote(status)} has the name that a question's status needs")
@@ -120,6 +120,7 @@ fn write_response(edit writer: csv.Writer, row: [Text], others: [Size], entries:
   spec start = writer.pending_text()
   spec cells = response_cells(row, others, entries)
   for at, column in others {
+    // The unfinished line reads back as the cells so far.
     invariant is_plain(writer) and writer.has_started_row(start, cells, at)
 
     spec before = writer
@@ -128,8 +129,6 @@ fn write_response(edit writer: csv.Writer, row: [Text], others: [Size], entries:
   }
 
   for at, entry in entries {
-    invariant is_plain(writer) and writer.has_started_row(start, cells, others.size + 2 * at)
-
     (value, status) = new_cells(entry)
     spec before_value = writer
     writer.write_cell(value)
@@ -160,9 +159,6 @@ fn list_stranded(
     == unnumbered(old stranded) + stranded_in(survey, respondent, cells, cells.size)
 
   for at, entry in entries {
-    invariant unnumbered(stranded)
-      == unnumbered(old stranded) + stranded_in(survey, respondent, cells, at)
-
     if entry is :stranded(answer) {
       stranded.push(Stranded { row, respondent, question: survey.questions[at].id, answer })
     }
@@ -191,7 +187,6 @@ fn convert_rows(survey: Questionnaire, source: Str) -> Converted {
   columns = find_columns(survey, reader.names)
   var converted = Converted { other_columns: columns.others.map(column => reader.names[column]) }
   var writer = csv.Writer.for_programs(',', line_ending: :lf), problems = List<Text>()
-  prove converted.other_columns == other_names(survey, reader.names)
   top = new_header(survey, converted.other_columns)
   writer.write_row(top)
   proof one_more_row(writer, "", [], top)
@@ -203,11 +198,12 @@ fn convert_rows(survey: Questionnaire, source: Str) -> Converted {
   proof csv.table_splits_at_first_record(header, csv.without_bom(source, true), ',')
   while reader.next() {
     invariant reader.names == header and reader.separator_byte() == ',' and not reader.is_exact()
-    invariant rows.size < whole.size
     invariant whole[1 + rows.size..] == csv.table_of(reader.remaining(), ',')
     invariant csv.has_same_cells([header] + rows, whole[..1 + rows.size])
     invariant has_written(writer, [top] + new_rows)
     invariant if problems.is_empty() { are_new_rows(survey, header, filled_rows(rows), new_rows) }
+
+    // A refused row leaves a gap in the list, but then the conversion fails.
     invariant if problems.is_empty() {
       unnumbered(converted.stranded) == all_stranded(survey, header, rows)
     }
@@ -245,11 +241,9 @@ fn convert_rows(survey: Questionnaire, source: Str) -> Converted {
     }
 
     list_stranded(edit converted.stranded, survey, row, reader.row[0], cells, entries)
-    spec before = writer.pending_text()
     write_response(edit writer, reader.row, columns.others, entries)
     spec new_row = response_cells(reader.row, columns.others, entries)
     prove is_new_row(survey, header, reader.row, new_row)
-    proof one_more_row(writer, before, [top] + new_rows, new_row)
     spec new_rows = new_rows + [new_row]
     converted.respondent_count += 1
   }

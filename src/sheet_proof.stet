@@ -34,8 +34,6 @@ proof fn one_more_row(writer: csv.Writer, before: [u8], rows: [List<Text>], row:
   require csv.appends_row(writer.pending_text(), before, row, writer)
   claim has_written(writer, rows + [row])
 
-  prove (rows + [row])[..rows.size] == rows
-
   csv.written_table_grows(writer.pending_text(), before, rows + [row], rows.size, writer)
 }
 
@@ -48,17 +46,4 @@ proof fn blanks_are_not_stranded(
   require 0 <= count <= cells.size, cells.size == survey.questions.size
   require every cell in cells { is_blank(cell) }
   claim stranded_in(survey, respondent, cells, count).size == 0
-}
-
-proof fn stranded_in_has_each(
-  survey: Questionnaire,
-  respondent: Text,
-  cells: [Text],
-  at: Int,
-  count: Int,
-) {
-  require 0 <= at < count <= cells.size, cells.size == survey.questions.size
-  require is_stranded(survey, cells, at)
-  claim stranded_in(survey, respondent, cells, count)
-    .has((respondent, survey.questions[at].id, cells[at]))
 }

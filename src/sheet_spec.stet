@@ -66,14 +66,6 @@ pub proof fn all_stranded_has_each(
 
   if person < rows.size - 1 {
     all_stranded_has_each(survey, header, rows[..rows.size - 1], person, at)
-  } else {
-    stranded_in_has_each(
-      survey,
-      cell_at(rows[person], 0),
-      cells_in(survey, header, rows[person]),
-      at,
-      survey.questions.size,
-    )
   }
 }
 

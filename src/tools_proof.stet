@@ -1,32 +1,6 @@
 // Ties each tool to the numbered version of it, for which conditions.stet has the proof.
 part of tools
 
-proof fn old_tool_takes_the_target(
-  written: [WrittenQuestion],
-  survey: Questionnaire,
-  cells: [Text],
-  at: Int,
-) {
-  require is_valid(written), is_read_as(written, survey), cells.size == written.size
-  require 0 <= at < written.size
-  claim old_tool_goes(written, at, cells[at]) == next(survey.flow, outcomes_in(survey, cells), at)
-
-  question = written[at]
-  prove question.is_well_formed() and question.has_words_of(survey.questions[at])
-  prove gets_past(question.choices, question.required, cells[at])
-    == (outcome_in(survey.questions[at], cells[at]) is not none)
-  if outcome_in(survey.questions[at], cells[at]) is some(outcome) {
-    own_jump: Text? = if is_blank(cells[at]) {
-      question.if_skipped
-    } else {
-      question.jumps.get(cells[at])
-    }
-
-    prove question.jump_for(outcome) == (own_jump else question.next)
-    prove old_tool_goes(written, at, cells[at]) == survey.flow.targets[at][outcome]
-  }
-}
-
 // The path by which responses are classed is the old tool's.
 pub proof fn old_tool_follows_the_flow(
   written: [WrittenQuestion],
@@ -42,7 +16,6 @@ pub proof fn old_tool_follows_the_flow(
   decreases written.size - start
 
   if start < goal {
-    old_tool_takes_the_target(written, survey, cells, start)
     old_tool_follows_the_flow(
       written,
       survey,
@@ -50,20 +23,6 @@ pub proof fn old_tool_follows_the_flow(
       old_tool_goes(written, start, cells[start]),
       goal,
     )
-  }
-}
-
-proof fn tests_see_the_outcome(checks: [Test], question: Question, cell: Text, outcome: Int) {
-  require outcome_in(question, cell) is some(given) and given == outcome
-  require every check in checks {
-    if check.question == question.id { check.suits(question) }
-  }
-
-  claim is_tested(checks, question, outcome)
-    == any check in checks { check.question == question.id and accepts(check, cell) }
-
-  prove every check in checks {
-    if check.suits(question) { check.lists(question, outcome) == accepts(check, cell) }
   }
 }
 
@@ -93,14 +52,6 @@ proof fn tests_pass_when_triggers_are_met(
         check.question == new.questions[at].id and accepts(check, cells[at])
       }
     }
-  } by {
-    tests_see_the_outcome(
-      checks,
-      survey.questions[at],
-      cells[at],
-      outcomes_in(survey, cells)[at] else 0,
-    )
-    prove survey.questions[..earlier.size][at] == survey.questions[at]
   }
 }
 
@@ -121,16 +72,11 @@ proof fn new_tool_follows_the_conditions(
     outcomes = outcomes_in(survey, cells)
     earlier = shown(derived, outcomes, count - 1)
     new_tool_follows_the_conditions(new, survey, derived, cells, count - 1)
-    prove every at, question in new.questions {
-      gets_past(question.choices, question.required, cells[at]) == (outcomes[at] is not none)
-    }
 
     if every at, was_shown in earlier {
       if was_shown { outcomes[at] is not none }
     } {
       tests_pass_when_triggers_are_met(new, survey, derived, cells, earlier)
-      prove new_tool_asks(new.questions, cells, count)[count - 1]
-        == holds(derived[count - 1], earlier, outcomes)
     }
   }
 }
