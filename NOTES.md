@@ -18,9 +18,11 @@
 5. Every answer on a person's path is carried across unchanged.
 6. A question is reported as unreachable exactly when no answers lead to it.
 7. A run writes all of its files or none, and never overwrites anything.
+8. `show_in_words` says the same as `show`.
 
 ## Other rules that a user would notice
-- A cell that holds only spaces is blank. Any other has to match a choice exactly, in case and spaces.
+- A cell that holds only whitespace, of any kind, is blank. Any other has to match a choice exactly, in
+  case and spaces.
 - An answer that isn't one of the choices stops the conversion if it's on the person's path, since
   the rest of that path is unknown. Each such row is named. Off the path, it's just stranded.
 - Every question needs a column, even an unreachable one. Rows that are all blank are dropped.

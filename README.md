@@ -63,22 +63,41 @@ In **responses.csv**, each question has a column for its answer, and another suc
 | `not_asked` | It wasn't on their final path. An answer left there is *stranded*, and is only in the report. |
 
 ## What's proved and what's tested
-Proved, for any questionnaire and any answers, once they've been read:
-- The derived conditions lead through the same questions as the jumps, in the same order, even for
-  someone who stops partway or has stranded answers.
-- A condition only mentions earlier questions.
-- Each cell is classed as the table of statuses says. An answer on the path is kept unchanged, and
-  one off it is classed as stranded, which is given a blank cell and a status other than `answered`.
+Proved for every conversion that succeeds, from the text of the inputs to the text of the outputs:
+- The same answers lead through the same questions, in the same order, by the `jumps`, `if_skipped`
+  and `next` that you wrote as by the `show` that's written out. That includes someone who stops
+  partway or has stranded answers.
+- A `show` only mentions earlier questions.
+- A question gets `"never"` exactly when no answers lead to it.
+- The new sheet has a row for each old one that isn't blank, in order. Under each question it has the
+  answer and the status that the table above gives, so an answer on the path is unchanged and a
+  stranded one is left out. The other columns are copied unchanged.
+- The report has a line with the id of each question that gets `"never"`, and one with the respondent,
+  question and answer of each stranded answer. It has only six other lines, for its summary and
+  headings.
 - Changing what's stranded never changes which questions count as asked.
 
-Checked on every run: each jump goes forward, to a question that exists.
+It's also proved that a questionnaire whose JSON has the right fields is accepted exactly when its ids,
+choices and jumps are valid, and that nothing is saved until both inputs have been converted.
 
-Only tested, mostly against a separate model of both tools:
-- Reading the two inputs, and writing conditions, rows and the report as text. That includes that
-  each stranded answer gets its line in the report.
-- That exactly the unreachable questions are reported.
+Where the proofs stop:
+- They take the two tools to work as this page says, which src/tools.stet spells out. Nothing has been
+  tried against a real survey tool.
+- They rely on the claims of Stet's JSON and CSV libraries for what a text means.
+- They say nothing of a run that panics or runs out of memory.
+
+Only tested, mostly against a separate model of both tools. That tries every row for five questions,
+and every answer that can be reached in surveys of up to 12, with shuffled columns and awkward text.
+- That `show_in_words` says what `show` does. The tests read the words back, and compare the two.
+- That the title and each question's wording reach the new questionnaire.
+- The report's wording and layout, its counts, its row numbers and its list of other columns.
+- That a valid sheet of responses is accepted, that damaged input causes no panic, and the messages
+  and exit codes.
 - That conditions are simplified: a question on every path gets `always`, and no test or answer can
   be dropped from a condition. It isn't always the shortest of all possible formulas.
-- That a crash or a failing disk leaves all the files or none, and that nothing is overwritten.
+- Reading the inputs from disk, and saving each output under its own name. That includes that a crash
+  or a failing disk leaves all the files or none, and that nothing is overwritten.
+
+Checked on every run: it can read only its two inputs, and write only the `--out` folder.
 
 Everything is held in memory. 500,000 responses to 200 questions take about 8 seconds and 1.4 GB.

@@ -258,6 +258,7 @@ fn convert_rows(survey: Questionnaire, source: Str) -> Converted {
 }
 
 pub fn convert(survey: Questionnaire, source: Str) -> Converted {
+  // The old cells are all that the source has, and the new sheet reads back as the new cells.
   claim if succeeds { is_sheet(source, result.old_header, result.old_rows) }
   claim if succeeds {
     csv.is_written_table(result.sheet, [result.new_header] + result.new_rows, ',', false)
@@ -267,6 +268,7 @@ pub fn convert(survey: Questionnaire, source: Str) -> Converted {
     is_new_header(survey.questions, other_names(survey, result.old_header), result.new_header)
   }
 
+  // Each row that isn't blank is carried across, with just the answers that are on its path.
   claim if succeeds {
     are_new_rows(survey, result.old_header, filled_rows(result.old_rows), result.new_rows)
   }

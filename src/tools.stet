@@ -1,13 +1,9 @@
 // What each survey tool does with its own file, in terms of ids and answers as people write them.
 // None of this is run. It's what main's claims mean by "asks".
-import ./conditions { Condition, both_versions_ask_the_same, derive, holds, is_met, shown }
-import ./export {
-  NewQuestion, NewQuestionnaire, Show, Test, are_about, can_export, is_export_of, is_tested,
-  is_trigger,
-}
+import ./conditions { Condition, both_versions_ask_the_same, derive, is_met, shown }
+import ./export { NewQuestion, NewQuestionnaire, Test, is_export_of, is_trigger }
 import ./flow {
-  going_on_loses_nothing, leads_to, next, reachable_is_asked, unreachable_is_never_asked, way_to,
-  marks_paths,
+  going_on_loses_nothing, leads_to, reachable_is_asked, unreachable_is_never_asked, way_to,
 }
 import ./questionnaire { Question, Questionnaire, WrittenQuestion, is_read_as, is_valid }
 import ./response { is_asked, is_blank, outcome_in, outcomes_in }
