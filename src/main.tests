@@ -70,6 +70,21 @@ test "invalid input exits with 1, and nothing is written" with scenarios {
   })
 }
 
+test "an id that another question's status needs is the questionnaire's mistake" with scenarios {
+  with_example(() => {
+    write_file(
+      "q.json",
+      `{"questions": [{"id": "job", "text": ""}, {"id": "job.status", "text": ""}]}`,
+    )
+    write_file("r.csv", "id,job,job.status\nann,nurse,retired\n")
+    expect_refusal(
+      command,
+      1,
+      `q.json: question "job.status": this id is kept for the status of "job"`,
+    )
+  })
+}
+
 test "input that can't be read exits with 2" with scenarios {
   with_example(() => {
     expect run_command("q.json r.csv").exit_code == 2
