@@ -31,6 +31,7 @@
   answers, so the report lists them.
 - A question's id can't be blank, repeated or `end`, and a choice can't be blank or repeated. A field
   that README.md doesn't list is refused.
+- If there's a question `job`, no other question and no column of the old sheet can be `job.status`.
 - The new sheet is for a program to import, so an answer that starts with `=` isn't guarded against a
   spreadsheet that would run it.
 - Of a question's `when` and `unless` forms, the one that names fewer questions and answers is

@@ -10,6 +10,9 @@ const end_id = "end"
 // A question with no choices takes free text.
 pub data Question { id: Text, text: Text, choices: List<Text>, is_required: Bool } where id.size > 0
 
+// The heading of the column that the new sheet adds beside a question's own.
+pub fn status_heading(id: Str) -> Text { "{id}.status" }
+
 // A question's outcomes are its choices in order, or a single one for any free text. Skipping it
 // comes after those, unless it's required.
 pub fn Question.skip_outcome(self) -> Size { max(@choices.size, 1) }
@@ -59,6 +62,18 @@ fn positions_by_id(questions: [WrittenQuestion]) -> Map<Text, Size> {
 
   positions[end_id] = questions.size
   positions
+}
+
+// Otherwise two of the new sheet's columns would have the same heading, whatever the responses are.
+fn check_room_for_statuses(questions: [WrittenQuestion], positions: Map<Text, Size>) {
+  proved require are_positions(questions, positions)
+  claim succeeds == leave_room_for_statuses(questions)
+
+  for question in questions {
+    if positions.get(status_heading(question.id)) is some(other) {
+      fail questions[other].invalid("this id is kept for the status of {json.quote(question.id)}")
+    }
+  }
 }
 
 // Checks all of a question but where its jumps lead.
@@ -140,6 +155,7 @@ fn resolve(written: WrittenQuestionnaire) -> Questionnaire {
   }
 
   positions = positions_by_id(written.questions)
+  check_room_for_statuses(written.questions, positions)
   var questions = List<Question>(), targets = List<List<Size>>()
   for at, question in written.questions {
     invariant questions.size == at and targets.size == at
@@ -166,7 +182,10 @@ pub fn decode(source: Str) -> WrittenQuestionnaire {
 
 pub fn parse(source: Str) -> Questionnaire {
   claim if decode(source) returns written { succeeds == is_valid(written.questions) }
-  claim if succeeds { are_distinct(result.questions) }
+  claim if succeeds {
+    are_distinct(result.questions) and have_own_columns(result.questions)
+  }
+
   claim if succeeds { is_read_as(decode(source).questions, result) }
 
   resolve(decode(source))

@@ -62,6 +62,15 @@ test "ids have to be told apart" {
     == `question "end": this id is kept for the end`
 }
 
+test "an id can't be the heading of another question's status, whichever comes first" {
+  expect refusal(`"next": "c"}, {"id": "a.status", "text": ""`)
+    == `question "a.status": this id is kept for the status of "a"`
+  expect refusal(`"next": "c"}, {"id": "c.status", "text": ""`)
+    == `question "c.status": this id is kept for the status of "c"`
+  expect refusal(`"next": "c"}, {"id": "marital.status", "text": ""`) == "accepted"
+  expect refusal(`"next": "c"}, {"id": "end.status", "text": ""`) == "accepted"
+}
+
 test "a misspelled field, or two jumps for one choice, is refused" {
   expect refusal(`"jump": {}`)
     == `"questions[1]": line 1: jump isn't allowed here. Did you mean jumps?`

@@ -56,6 +56,21 @@ pub spec fn are_distinct(questions: [Question]) -> Bool {
   }
 }
 
+// Whether each id, and each heading of a status, would head just one column of the new sheet.
+pub spec fn have_own_columns(questions: [Question]) -> Bool {
+  every at, question in questions {
+    every other_at, other in questions {
+      other.id != question.id + ".status" and (other_at == at or other.id != question.id)
+    }
+  }
+}
+
+pub spec fn leave_room_for_statuses(questions: [WrittenQuestion]) -> Bool {
+  every question in questions {
+    every other in questions { other.id != question.id + ".status" }
+  }
+}
+
 pub spec fn are_ids_valid(questions: [WrittenQuestion]) -> Bool {
   every at, question in questions {
     not question.id.is_blank()
@@ -90,7 +105,9 @@ pub spec fn is_valid_at(questions: [WrittenQuestion], at: Int) -> Bool {
 }
 
 pub spec fn is_valid(questions: [WrittenQuestion]) -> Bool {
-  are_ids_valid(questions) and every at in 0..questions.size { is_valid_at(questions, at) }
+  are_ids_valid(questions)
+    and leave_room_for_statuses(questions)
+    and every at in 0..questions.size { is_valid_at(questions, at) }
 }
 
 spec fn are_positions(questions: [WrittenQuestion], positions: Map<Text, Size>) -> Bool {

@@ -1,7 +1,7 @@
 // Converts the old tool's sheet of responses into the new one's.
 import csv
 import json
-import ./questionnaire { Question, Questionnaire, are_distinct }
+import ./questionnaire { Question, Questionnaire, have_own_columns, status_heading }
 import ./response { Entry, is_asked, is_blank, is_true_to }
 
 part sheet_proof, sheet_spec
@@ -74,17 +74,24 @@ fn find_columns(survey: Questionnaire, names: [Text]) -> Columns {
 
 // A status has a column of its own, since a marker in the answer's column could also be an answer.
 fn new_header(survey: Questionnaire, other_columns: [Text]) -> List<Text> {
-  proved require are_distinct(survey.questions)
+  proved require have_own_columns(survey.questions)
   claim if succeeds { is_new_header(survey.questions, other_columns, result) }
+
+  // No other column can be taken for a question's status.
+  claim if succeeds {
+    every question in survey.questions {
+      result.count(name => name == question.id + ".status") == 1
+    }
+  }
 
   // The sheet is blamed just when one of its own columns is in the way.
   claim fails == any question in survey.questions { other_columns.has(question.id + ".status") }
 
   var header = copy other_columns
-  var taken = Set.of(other_columns + survey.questions.map(question => question.id))
+  taken = Set.of(other_columns)
   for question in survey.questions {
-    status = "{question.id}.status"
-    if not taken.add(status) {
+    status = status_heading(question.id)
+    if taken.has(status) {
       fail invalid("the column {json.quote(status)} has the name that a question's status needs")
     }
 
@@ -170,7 +177,7 @@ fn list_stranded(
 }
 
 fn convert_rows(survey: Questionnaire, source: Str) -> Converted {
-  proved require are_distinct(survey.questions)
+  proved require have_own_columns(survey.questions)
   claim if succeeds { is_sheet(source, result.old_header, result.old_rows) }
   claim if succeeds {
     csv.is_written_table(result.sheet, [result.new_header] + result.new_rows, ',', false)
@@ -263,7 +270,7 @@ fn convert_rows(survey: Questionnaire, source: Str) -> Converted {
 }
 
 pub fn convert(survey: Questionnaire, source: Str) -> Converted {
-  proved require are_distinct(survey.questions)
+  proved require have_own_columns(survey.questions)
 
   // The old cells are all that the source has, and the new sheet reads back as the new cells.
   claim if succeeds { is_sheet(source, result.old_header, result.old_rows) }
