@@ -52,3 +52,12 @@ code=0
 [ "$code" = 3 ]
 expect_line err 'survey-jumps: tall: it already exists'
 expect_line tall/report.txt 'Stranded answers: 500'
+
+# An empty folder that was set up for a team isn't swapped for one that's open to other people.
+mkdir -m 2770 team
+before=$(ls -ldi team)
+code=0
+"$PROGRAM" q.json r.csv --out team > printed 2> err || code=$?
+[ "$(ls -ldi team)" = "$before" ] || { echo "'$before' became '$(ls -ldi team)'"; exit 1; }
+[ "$code" = 3 ]
+expect_line err 'survey-jumps: team: it already exists'
