@@ -36,6 +36,11 @@ claim before save(_, outputs) {
 
 claim never uses file_trees.save_tree_with except [save]
 
+// The folder never takes the place of one that's there. Even an empty one says who may read it.
+claim before file_trees.save_tree_with(_, options, _) {
+  not options.replace_target and not options.allow_empty_target
+}
+
 data Outputs { questionnaire: Text, responses: Text, report: Text }
 
 fn convert(questionnaire_source: Str, responses_source: Str) -> Outputs {
