@@ -38,4 +38,5 @@
   written, or `when` in a tie. The two are never mixed, though a mix is sometimes shorter.
 - In `show_in_words`, an id is quoted as in JSON if it has a comma, a quote, a control character, the
   word `is`, or a space at either end.
-- The output folder's parent has to exist. Name the folder itself, since `.` is refused.
+- The output folder's parent has to exist. To save in a folder that's already there, even an empty
+  one, name a new folder inside it.

@@ -17,7 +17,7 @@ That makes a folder with questionnaire.json, responses.csv and report.txt, and p
     Stranded answers: 1
       row 3, respondent "bo", question "parking": "no"
 
-The folder has to be new or empty, and it appears whole or not at all. The exit code is 0 for a
+The folder has to be new, and it appears whole or not at all. The exit code is 0 for a
 conversion, whatever it reports, 1 for invalid input, 2 for a wrong command line or a file that
 can't be read as UTF-8, and 3 if the folder can't be saved.
 

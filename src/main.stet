@@ -114,12 +114,7 @@ fn convert(questionnaire_source: Str, responses_source: Str) -> Outputs {
 // The folder appears whole or not at all. The report is saved in it, so that a sheet is never left
 // without the list of the answers that it dropped.
 fn save(folder: Path, outputs: Outputs) {
-  options = system.TreeOptions {
-    max_total_bytes: Size.largest(),
-    mode: 0o666,
-    allow_empty_target: true,
-  }
-
+  options = system.TreeOptions { max_total_bytes: Size.largest(), mode: 0o666 }
   file_trees.save_tree_with(folder, options, tree => {
     tree.add_file("questionnaire.json", fill: add => add(outputs.questionnaire))
     tree.add_file("responses.csv", fill: add => add(outputs.responses))

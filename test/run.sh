@@ -40,7 +40,6 @@ expect_line printed 'Stranded answers: 500'
 
 # A condition stays short, however many paths lead to its question.
 make_survey 1250 100
-mkdir wide
 "$PROGRAM" q.json r.csv --out wide > printed
 expect_line printed 'Converted 5,000 questions and 100 responses.'
 expect_line wide/questionnaire.json '      "show_in_words": "when g1249 is \"n\""'
