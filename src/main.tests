@@ -3,7 +3,8 @@
 import csv
 import json
 import server/scenarios {
-  CommandResult, check_all_or_nothing, check_concurrent, read_file, run_command, write_file,
+  CommandResult, check_all_or_nothing, check_concurrent, read_file, run_command, start_command,
+  write_file,
 }
 import ./model
 import ./samples { Sample, SmallQuestion }
@@ -107,6 +108,16 @@ test "an answer can't control the terminal" with scenarios {
   with_example(() => {
     write_file("r.csv", concat([example_responses, "di,no,\u{1b}[2J\u{9b}2J,,,,,\n"]))
     expect run_command(command).stdout.ends_with(`"\u001b[2J` + "\u{fffd}2J\"\n")
+  })
+}
+
+test "a conversion exits with 0 even if nobody reads the printed report" with scenarios {
+  with_example(() => {
+    process = start_command(command)
+    process.close_output()
+    expect process.wait_for_exit(10s) == 0
+    expect process.stderr() == ""
+    expect read_file("new/report.txt")?.contains("Stranded answers: 1") == true
   })
 }
 

@@ -60,3 +60,10 @@ code=0
 [ "$(ls -ldi team)" = "$before" ] || { echo "'$before' became '$(ls -ldi team)'"; exit 1; }
 [ "$code" = 3 ]
 expect_line err 'survey-jumps: team: it already exists'
+
+# If the report can't be printed, the folder has still been saved.
+if [ -c /dev/full ]; then
+  "$PROGRAM" q.json r.csv --out unprinted > /dev/full 2> err
+  expect_line err "survey-jumps: unprinted: it was saved, but its report.txt couldn't be printed"
+  cmp wide/report.txt unprinted/report.txt
+fi
