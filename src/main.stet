@@ -132,6 +132,12 @@ fn complain(exit_code: u8, file: cli.File, messages: [Text]) -> u8 {
 }
 
 fn main() -> u8 {
+  // Once the inputs have been converted, the exit code is 0 just when the folder was saved.
+  claim if convert returned _ { (result == 0) == (save returned _) }
+
+  // If any other way of printing fails, the runtime chooses the exit code.
+  claim never uses Stdout except [io.write_stdout, cli.read, cli.report]
+
   options = cli.read<Options>("survey-jumps") catch e { return cli.report(e) }
   outputs = convert(
     io.read_text(options.questionnaire.path()),
