@@ -18,8 +18,9 @@ That makes a folder with questionnaire.json, responses.csv and report.txt, and p
       row 3, respondent "bo", question "parking": "no"
 
 The folder has to be new, and it appears whole or not at all. The exit code is 0 for a
-conversion, whatever it reports, 1 for invalid input, 2 for a wrong command line or a file that
-can't be read as UTF-8, and 3 if the folder can't be saved.
+conversion that's saved, whatever it reports and even if the report can't be printed. It's 1 for
+invalid input, 2 for a wrong command line or a file that can't be read as UTF-8, and 3 if the folder
+can't be saved.
 
 ## What it reads
 The questionnaire is JSON, with an optional `title` and a list of `questions`, as in

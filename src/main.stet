@@ -122,6 +122,13 @@ fn save(folder: Path, outputs: Outputs) {
   })
 }
 
+// Respondents wrote some of this, so it mustn't be able to control the terminal.
+fn print_report(text: Str) {
+  var printed = ""
+  for line in text.lines() { printed.add("{printf.replace_control_chars(line)}\n") }
+  io.write_stdout(printed)
+}
+
 // Prints each message on standard error, and returns the exit code.
 fn complain(exit_code: u8, file: cli.File, messages: [Text]) -> u8 {
   for message in messages {
@@ -151,8 +158,10 @@ fn main() -> u8 {
   }
 
   save(options.out.path(), outputs) catch e { return complain(3, options.out, ["{e}"]) }
+  print_report(outputs.report) catch e {
+    if e.reason is :closed { return 0 }  // The reader has seen enough, as with `| head`.
+    return complain(0, options.out, ["it was saved, but its report.txt couldn't be printed"])
+  }
 
-  // Respondents wrote some of this, so it mustn't be able to control the terminal.
-  for line in outputs.report.lines() { Console.print(printf.replace_control_chars(line)) }
   0
 }
