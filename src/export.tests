@@ -64,3 +64,10 @@ test "an id is quoted if it could be read as part of the condition" {
   expect skip_in_words("a\nb") == `"a\nb" is skipped`
   expect skip_in_words("this town") == `this town is skipped`
 }
+
+test "spaces and control characters count outside ASCII too" {
+  odd = each("\u{a0}", "\u{3000}", "\u{7f}", "\u{85}", "\u{2028}", "\u{202e}")
+  id = each("a{odd}", "{odd}a", "a{odd}is{odd}skipped")
+  expect skip_in_words(id) == "\"{id}\" is skipped"
+  expect skip_in_words("věk 年齢") == "věk 年齢 is skipped"
+}
