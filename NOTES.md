@@ -36,7 +36,7 @@
   spreadsheet that would run it.
 - Of a question's `when` and `unless` forms, the one that names fewer questions and answers is
   written, or `when` in a tie. The two are never mixed, though a mix is sometimes shorter.
-- In `show_in_words`, an id is quoted as in JSON if it has a comma, a quote, a control character, the
-  word `is`, or a space at either end.
+- In `show_in_words`, an id is quoted as in JSON if it has a comma, a quote, a control character, a
+  direction mark, the word `is`, a space at either end, or any other kind of space anywhere.
 - The output folder's parent has to exist. To save in a folder that's already there, even an empty
   one, name a new folder inside it.

@@ -76,10 +76,13 @@ fn show_of(condition: Condition, earlier: [Question]) -> Show {
   }
 }
 
+fn needs_quotes(char: Char) -> Bool {
+  char is '"' | ',' or char.is_unsafe_to_print() or (char.is_space() and char != ' ')
+}
+
 // Quotes an id if a reader couldn't otherwise tell where it starts and ends.
 fn id_in_words(id: Str) -> Text {
-  is_unclear =
-    id != id.trim() or id.words().has("is") or id.bytes.any(byte => byte < ' ' or byte is '"' | ',')
+  is_unclear = id != id.trim() or id.words().has("is") or id.chars.any(char => needs_quotes(char))
   if is_unclear { json.quote(id) } else { id }
 }
 
