@@ -179,6 +179,7 @@ fn list_stranded(
 fn convert_rows(survey: Questionnaire, source: Str) -> Converted {
   proved require have_own_columns(survey.questions)
   claim if succeeds { is_sheet(source, result.old_header, result.old_rows) }
+  claim if succeeds { has_one_column_each(survey, result.old_header) }
   claim if succeeds {
     csv.is_written_table(result.sheet, [result.new_header] + result.new_rows, ',', false)
   }
@@ -281,6 +282,9 @@ pub fn convert(survey: Questionnaire, source: Str) -> Converted {
   claim if succeeds {
     is_new_header(survey.questions, other_names(survey, result.old_header), result.new_header)
   }
+
+  // No question's answers are read as blank for want of a column, or lost in a second one.
+  claim if succeeds { has_one_column_each(survey, result.old_header) }
 
   // Each row that isn't blank is carried across, with just the answers that are on its path.
   claim if succeeds {

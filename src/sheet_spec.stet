@@ -8,6 +8,10 @@ pub spec fn is_sheet(source: Str, header: List<Text>, rows: [List<Text>]) -> Boo
 
 pub spec fn cell_at(row: [Text], column: Int) -> Text { row.get(column) else "" }
 
+pub spec fn has_one_column_each(survey: Questionnaire, header: [Text]) -> Bool {
+  every question in survey.questions { header.count(name => name == question.id) == 1 }
+}
+
 // What a row has under each question's id.
 pub spec fn cells_in(survey: Questionnaire, header: [Text], row: [Text]) -> [Text] {
   claim result.size == survey.questions.size
@@ -103,10 +107,22 @@ pub spec fn new_pair(survey: Questionnaire, cells: [Text], at: Int) -> (Text, Te
   if survey.questions[at].is_required { ("", "stopped") } else { ("", "skipped") }
 }
 
+// Whether each answer on the path is one that its question allows, so that the path is known.
+pub spec fn has_known_path(survey: Questionnaire, cells: [Text]) -> Bool {
+  require cells.size == survey.questions.size
+
+  every at, question in survey.questions {
+    if is_asked(survey, cells, at) and not is_blank(cells[at]) {
+      question.choices.size == 0 or question.choices.has(cells[at])
+    }
+  }
+}
+
 // Whether `new` has the cells of `row` that aren't answers, and then each question's pair.
 pub spec fn is_new_row(survey: Questionnaire, header: [Text], row: [Text], new: [Text]) -> Bool {
   others = non_questions(survey, header)
-  new.size == others.size + 2 * survey.questions.size
+  has_known_path(survey, cells_in(survey, header, row))
+    and new.size == others.size + 2 * survey.questions.size
     and (every at, column in others { new[at] == cell_at(row, column) })
     and every at in 0..survey.questions.size {
       (new[others.size + 2 * at], new[others.size + 2 * at + 1])
