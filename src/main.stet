@@ -55,6 +55,14 @@ fn convert(questionnaire_source: Str, responses_source: Str) -> Outputs {
       }
   }
 
+  // The title is kept, and so is all of each question but its jumps.
+  claim if succeeds {
+    questionnaire.decode(questionnaire_source) returns written
+      and json.try_decode<NewQuestionnaire>(result.questionnaire) is some(new)
+      and new.title == written.title
+      and tools.read_the_same(written.questions, new.questions)
+  }
+
   // A condition only mentions earlier questions.
   claim if succeeds {
     json.try_decode<NewQuestionnaire>(result.questionnaire) is some(new)

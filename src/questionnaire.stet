@@ -187,6 +187,7 @@ pub fn parse(source: Str) -> Questionnaire {
   }
 
   claim if succeeds { is_read_as(decode(source).questions, result) }
+  claim if succeeds { result.title == decode(source).title }
 
   resolve(decode(source))
 }

@@ -95,6 +95,15 @@ pub spec fn ask_the_same(written: [WrittenQuestion], new: [NewQuestion], cells: 
   }
 }
 
+// Whether each question is put in the same words, and takes the same answers, in both tools.
+pub spec fn read_the_same(written: [WrittenQuestion], new: [NewQuestion]) -> Bool {
+  new.size == written.size and every at, question in written {
+    new[at].text == question.text
+      and new[at].choices == question.choices
+      and new[at].required == question.required
+  }
+}
+
 // Whether each test names an earlier question, and no other.
 pub spec fn only_look_back(questions: [NewQuestion]) -> Bool {
   every at, question in questions {
