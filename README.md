@@ -68,8 +68,11 @@ Proved for every conversion that succeeds, from the text of the inputs to the te
 - The same answers lead through the same questions, in the same order, by the `jumps`, `if_skipped`
   and `next` that you wrote as by the `show` that's written out. That includes someone who stops
   partway or has stranded answers.
+- The title is kept, and so are each question's wording, its choices and whether it's required.
 - A `show` only mentions earlier questions.
 - A question gets `"never"` exactly when no answers lead to it.
+- The old sheet had just one column for each question, and each answer on a path was one that its
+  question allows.
 - The new sheet has a row for each old one that isn't blank, in order. Under each question it has the
   answer and the status that the table above gives, so an answer on the path is unchanged and a
   stranded one is left out. The other columns are copied unchanged.
@@ -79,26 +82,32 @@ Proved for every conversion that succeeds, from the text of the inputs to the te
 - Changing what's stranded never changes which questions count as asked.
 
 It's also proved that a questionnaire whose JSON has the right fields is accepted exactly when its ids,
-choices and jumps are valid, and that nothing is saved until both inputs have been converted.
+choices and jumps are valid, and that nothing is saved until both inputs have been converted. After
+that, the exit code is 0 just when the save succeeds, and the save is never told that it may replace
+a folder.
 
 Where the proofs stop:
 - They take the two tools to work as this page says, which src/tools.stet spells out. Nothing has been
   tried against a real survey tool.
 - They rely on the claims of Stet's JSON and CSV libraries for what a text means.
+- They read the JSON by the program's own names for its fields, so they'd still hold if `when` and
+  `unless` were written the wrong way round. That the names are this page's is only tested.
 - They say nothing of a run that panics or runs out of memory.
 
 Only tested, mostly against a separate model of both tools. That tries every row for five questions,
 and every answer that can be reached in surveys of up to 12, with shuffled columns and awkward text.
 - That `show_in_words` says what `show` does. The tests read the words back, and compare the two.
-- That the title and each question's wording reach the new questionnaire.
 - The report's wording and layout, its counts, its row numbers and its list of other columns.
 - That a valid sheet of responses is accepted, that damaged input causes no panic, and the messages
-  and exit codes.
+  and the other exit codes.
 - That conditions are simplified: a question on every path gets `always`, and no test or answer can
   be dropped from a condition. It isn't always the shortest of all possible formulas.
 - Reading the inputs from disk, and saving each output under its own name. That includes that a crash
   or a failing disk leaves all the files or none, and that nothing is overwritten.
 
-Checked on every run: it can read only its two inputs, and write only the `--out` folder.
+Checked on every run: it can reach only its two inputs, the `--out` folder, and the private folder
+beside it in which that's built.
 
-Everything is held in memory. 500,000 responses to 200 questions take about 8 seconds and 1.4 GB.
+Everything is held in memory. 500,000 responses to 200 questions take about 8 seconds and 1.4 GB, and
+each million stranded answers about 300 MB more. Very long lists of choices are slow: 500,000 answers
+to a question with 40,000 choices take about 25 seconds.
