@@ -99,6 +99,7 @@ pub fn Flow.reachable(self) -> List<Bool> {
 
   var reachable = List.filled_by(@size(), question => question == 0)
   for question, row in @targets {
+    // The marks are just the places that the marked questions so far lead to, and the first.
     invariant every done in 0..question {
       if reachable[done] {
         every target in @targets[done] { target == reachable.size or reachable[target] }

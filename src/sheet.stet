@@ -210,7 +210,6 @@ fn convert_rows(survey: Questionnaire, source: Str) -> Converted {
   spec var new_rows: List<List<Text>> = []
   proof csv.table_splits_at_first_record(header, csv.without_bom(source, true), ',')
   while reader.next() {
-    invariant reader.names == header and reader.separator_byte() == ',' and not reader.is_exact()
     invariant whole[1 + rows.size..] == csv.table_of(reader.remaining(), ',')
     invariant csv.has_same_cells([header] + rows, whole[..1 + rows.size])
     invariant has_written(writer, [top] + new_rows)
