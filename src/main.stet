@@ -106,6 +106,15 @@ fn convert(questionnaire_source: Str, responses_source: Str) -> Outputs {
     tools.both_tools_ask_the_same(given, survey, saved, cells)
   }
 
+  // Without this step, the claim about earlier questions takes a long search.
+  prove every saved: NewQuestionnaire {
+    if export.is_export_of(saved, survey, conditions.derive(survey.flow)) {
+      tools.only_look_back(saved.questions)
+    }
+  } by {
+    tools.exports_only_look_back(survey, conditions.derive(survey.flow), saved)
+  }
+
   prove every at in 0..survey.questions.size {
     (conditions.derive(survey.flow)[at] is :when([])) == not survey.flow.reachable()[at]
   } by {

@@ -5,7 +5,9 @@ import ./export { NewQuestion, NewQuestionnaire, Test, is_export_of, is_trigger 
 import ./flow {
   going_on_loses_nothing, leads_to, reachable_is_asked, unreachable_is_never_asked, way_to,
 }
-import ./questionnaire { Question, Questionnaire, WrittenQuestion, is_read_as, is_valid }
+import ./questionnaire {
+  Question, Questionnaire, WrittenQuestion, are_distinct, is_read_as, is_valid,
+}
 import ./response { is_asked, is_blank, outcome_in, outcomes_in }
 
 part tools_proof

@@ -100,6 +100,16 @@ pub proof fn both_tools_ask_the_same(
   }
 }
 
+pub proof fn exports_only_look_back(
+  survey: Questionnaire,
+  derived: [Condition],
+  new: NewQuestionnaire,
+) {
+  require are_distinct(survey.questions), derived.size == survey.questions.size
+  require is_export_of(new, survey, derived)
+  claim only_look_back(new.questions)
+}
+
 pub spec fn cell_for(question: Question, outcome: Int) -> Text {
   if outcome == question.skip_outcome() { "" } else { question.choices.get(outcome) else "x" }
 }
