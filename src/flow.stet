@@ -99,13 +99,14 @@ pub fn Flow.reachable(self) -> List<Bool> {
 
   var reachable = List.filled_by(@size(), question => question == 0)
   for question, row in @targets {
-    // The marks are just the places that the marked questions so far lead to, and the first.
+    // Every place that a marked question so far leads to is marked.
     invariant every done in 0..question {
       if reachable[done] {
         every target in @targets[done] { target == reachable.size or reachable[target] }
       }
     }
 
+    // Nothing else is, but for the first question.
     invariant every place in 1..reachable.size {
       if reachable[place] { has_way_in(self, reachable, question, place) }
     }
