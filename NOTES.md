@@ -1,47 +1,42 @@
 # Notes
 
 ## Open questions about the spec
-- **Which two survey tools are these?** The spec names no formats, so README.md defines them.
-- **Does the new tool ignore an answer to a question that it has hidden?** The conditions take it
-  that it does. If it doesn't, someone in the example who picks "car", and then goes back to say that
-  they don't travel to work, is still asked about parking. Each condition would then have to repeat
-  the conditions of the questions that it names.
-- **How can someone who gave up be told from someone who skipped the rest?** The responses don't say
-  where a person left. A blank required question shows it, so the questions after one count as never
-  asked. Blank optional questions before it, or at the end of a path, count as skipped.
-- **Was any question added, or made required, after responses began?** Then the earlier respondents
-  look as if they stopped there, and all their later answers are reported as stranded and left out of
-  the sheet. For now, take `required` off such a question before converting.
-- **Do any of the other columns hold answers?** One such as `mode_other`, for a write-in, is copied
-  unchanged even if its question wasn't asked, and that answer isn't reported. The alternatives are to
-  say which question each belongs to, or to refuse columns that haven't been named.
-- **Will anyone open the new sheet in a spreadsheet?** It's written for a program to import, so an
-  answer that starts with `=` is kept as it is, and a spreadsheet would run it. Guarding it with a
-  quote mark would change the answer.
-- **Should only their owner be able to read the outputs?** They get the usual permissions for new
-  files, even if the old sheet was private. The alternative would shut out the rest of a team.
-- **Are the conditions short enough?** Of a question's `when` and `unless` forms, the one that names
-  fewer questions and answers is written, or `when` in a tie. The two are never mixed, and neither
-  says "if that question was shown". So each question of a section with five ways in repeats five
-  tests, where one about the section's first question would do.
+None.
 
 ## What must always hold
-1. The same answers lead through the same questions, in the same order, in both versions.
+1. The same answers lead through the same questions, in the same order, in both versions. That goes
+   for every number and every set of ticks.
 2. A condition only mentions earlier questions.
 3. An answer left on an abandoned path is reported. It's never counted, and never decides what else
    the person was asked.
 4. A question is marked as skipped only for someone who was asked it, and as not asked only for
    someone who wasn't.
 5. Every answer on a person's path is carried across unchanged.
-6. A question is reported as unreachable exactly when no answers lead to it.
+6. A question is reported as unreachable exactly when no allowed answers lead to it.
 7. A run writes all of its files or none, and never overwrites anything.
 8. `show_in_words` says the same as `show`.
+9. When several rules match, the first listed decides in both versions, however the number is spelled
+   or the ticks are ordered.
 
 ## Other rules that a user would notice
-- A cell that holds only whitespace, of any kind, is blank. Any other has to match a choice exactly, in
-  case and spaces.
-- An answer that isn't one of the choices stops the conversion if it's on the person's path, since
-  the rest of that path is unknown. Each such row is named. Off the path, it's just stranded.
+- A cell that holds only whitespace, of any kind, is blank. A choice or a tick has to match exactly,
+  in case and spaces.
+- An answer that its question doesn't allow stops the conversion if it's on the person's path, since
+  the rest of that path is unknown. Each such row is named, with its question. Off the path, it's just
+  stranded, and gets one line however many ticks it holds.
+- In an answer, a point needs a zero after it, so `7.` is refused. `-0` means 0.
+- In the questionnaire, `min`, `max`, `from` and `to` are written without a point, an exponent or
+  quotes. A mistake in a `number` or in `rules` names its question.
+- `"tick_all": false` is the same as leaving it out, and so is an empty `jumps`. An empty `rules` is
+  allowed only where rules are.
+- A rule that earlier ones wholly cover still has to jump forward to something that exists, and so
+  does a `next` that no answer is left for.
+- Of a question's `when` and `unless` forms, the one that names fewer questions and answers is written,
+  or `when` in a tie. A range counts as one answer. The two forms are never mixed, and neither says
+  "if that question was shown".
+- If several tests of one tick-all question are needed, `skipped` goes on the last.
+- The new sheet is for a program to import, so an answer that starts with `=` is kept as it is.
+- The outputs get the usual permissions for new files, even if the old sheet was private.
 - Every question needs a column, even an unreachable one. Empty lines are dropped, and so are rows
   whose cells are all blank. Any row with too few or too many cells is refused, even a line of spaces.
 - Respondents' names needn't be unique. The report also gives the row, as a spreadsheet numbers it.

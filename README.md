@@ -38,6 +38,12 @@ The questionnaire is JSON, with an optional `title` and a list of `questions`, a
 The responses are CSV, with a header and a row for each person. The first column names the
 respondent, and each question has a column headed by its id. Any other columns are copied.
 
+Before you convert:
+- List a write-in column, such as `mode_other`, as a question. Otherwise it's copied unchanged, and an
+  answer that's stranded there isn't reported.
+- Take `required` off a question that was added, or made required, mid-survey. Otherwise the earlier
+  respondents look as if they stopped there, and their later answers are reported as stranded.
+
 ## What it writes
 In **questionnaire.json**, each question has `show` in place of its jumps, and the same condition
 for people to read in `show_in_words`.
@@ -51,8 +57,9 @@ for people to read in `show_in_words`.
 
 A test such as `{"question": "mode", "chose": ["bus", "train"], "skipped": true}` passes if that
 question was shown, and was given one of those choices or skipped. For free text it has
-`"answered": true` in place of `chose`. A test of a question that wasn't shown never passes, so a
-condition names only the questions that decide it, and not the whole way there.
+`"answered": true` in place of `chose`. A test of a question that wasn't shown never passes, since
+the new tool ignores hidden answers. So a condition names only the questions that decide it, and not
+the whole way there.
 
 In **responses.csv**, each question has a column for its answer, and another such as `mode.status`.
 
@@ -62,6 +69,9 @@ In **responses.csv**, each question has a column for its answer, and another suc
 | `skipped` | They were asked, and left it blank. |
 | `stopped` | They left a required question blank, so they went no further. |
 | `not_asked` | It wasn't on their final path. An answer left there is *stranded*, and is only in the report. |
+
+Giving up shows only at a required question. Until they come to one, someone who gave up counts as
+skipping each optional question on their path.
 
 ## What's proved and what's tested
 Proved for every conversion that succeeds, from the text of the inputs to the text of the outputs:
