@@ -1,7 +1,10 @@
 // Writes the questionnaire for the new tool.
 import json { Json }
 import ./conditions { Condition, Trigger }
+import ./numbers { Range, Scale }
 import ./questionnaire { Question, Questionnaire, are_distinct }
+import ./response { outcome_in }
+import ./tools { accepts }
 
 part export_spec
 
@@ -11,6 +14,7 @@ pub data NewQuestion is Json {
   id: Text,
   text: Text,
   choices: List<Text>?,
+  number: Range?,
   required: Bool,
   show: Show,
   show_in_words: Text,
@@ -21,25 +25,37 @@ pub type Show = always | for_nobody | when(List<Test>) | unless(List<Test>)
 Show is Json { for_nobody as "never" }
 
 // Passes if the question was shown and had any of these outcomes. A flag is true or left out.
-pub data Test is Json { question: Text, chose: List<Text>?, answered: Bool?, skipped: Bool? }
+pub data Test is Json {
+  question: Text,
+  chose: List<Text>? = none,
+  answered: Bool? = none,
+  between: List<(Int, Int)>? = none,
+  skipped: Bool? = none,
+}
+
+fn ranges_of(scale: Scale, outcomes: [Size]) -> List<(Int, Int)> {
+  numbers.runs(outcomes).map(run => (scale.bands[run.min].min, scale.bands[run.max].max))
+}
 
 fn test_of(question: Question, triggers: [Trigger]) -> Test {
   proved require question.has_distinct_choices()
   proved require every trigger in triggers { trigger.outcome < question.outcome_count() }
   claim result.question == question.id and result.suits(question)
-  claim every outcome in 0..question.outcome_count() {
-    result.lists(question, outcome) == any trigger in triggers { trigger.outcome == outcome }
+  claim every cell: Text {
+    if outcome_in(question, cell) is some(outcome) {
+      accepts(result, cell) == any trigger in triggers { trigger.outcome == outcome }
+    }
   }
 
-  answers = triggers.filter(trigger => trigger.outcome != question.skip_outcome())
-  var named = Test { question: question.id, chose: none, answered: none, skipped: none }
+  answers = triggers.map(trigger => trigger.outcome).filter(each => each != question.skip_outcome())
+  var named = Test { question: question.id }
   if answers.size < triggers.size { named.skipped = true }
   if answers.is_empty() { return named }
 
-  if question.choices.is_empty() {
-    named.answered = true
-  } else {
-    named.chose = answers.map(trigger => question.choices[trigger.outcome])
+  match question.kind {
+    :free_text => named.answered = true
+    :pick_one => named.chose = answers.map(outcome => question.choices[outcome])
+    :number(scale) => named.between = ranges_of(scale, answers)
   }
 
   named
@@ -88,6 +104,7 @@ fn id_in_words(id: Str) -> Text {
 
 fn Test.in_words(self) -> Text {
   var outcomes = (@chose else []).map(choice => json.quote(choice))
+  for (low, high) in @between else [] { outcomes.push("{low} to {high}") }
   if @answered == true { outcomes.push("answered") }
   if @skipped == true { outcomes.push("skipped") }
   "{id_in_words(@question)} is {outcomes.join(" or ")}"
@@ -113,6 +130,7 @@ fn new_questionnaire(survey: Questionnaire, conditions: [Condition]) -> NewQuest
       id: question.id,
       text: question.text,
       choices: if question.choices.is_empty() { none } else { question.choices },
+      number: if question.kind is :number(scale) { scale.whole } else { none },
       required: question.is_required,
       show_in_words: show.in_words(),
       show,

@@ -14,8 +14,8 @@ const pets = `
   ]}
   `
 
-fn exported() -> json.Doc {
-  survey = questionnaire.parse(pets)
+fn exported(source: Str = pets) -> json.Doc {
+  survey = questionnaire.parse(source)
   json.parse(to_json(survey, conditions.derive(survey.flow)))
 }
 
@@ -70,4 +70,26 @@ test "spaces and control characters count outside ASCII too" {
   id = each("a{odd}", "{odd}a", "a{odd}is{odd}skipped")
   expect skip_in_words(id) == "\"{id}\" is skipped"
   expect skip_in_words("věk 年齢") == "věk 年齢 is skipped"
+}
+
+const ages = `
+  {"questions": [
+    {"id": "age", "text": "", "number": {"min": -5, "max": 120}, "if_skipped": "job", "next": "end",
+     "rules": [{"from": 40, "to": 64, "jump": "job"}, {"from": 70, "to": 70, "jump": "job"},
+       {"from": 18, "to": 45, "jump": "job"}, {"from": -3, "to": 99, "jump": "why"},
+       {"from": 100, "to": 110, "jump": "end"}]},
+    {"id": "job", "text": "", "next": "end"},
+    {"id": "why", "text": ""}
+  ]}
+  `
+
+test "a number keeps its range and loses its rules, and ranges ascend and are joined" {
+  questions = exported(ages).at("questions").list(f: question => question.json())
+  expect questions[0]
+    == `{"id":"age","text":"","number":{"min":-5,"max":120},"required":false,"show":"always","show_in_words":"always"}`
+  expect questions[1].contains(
+    `{"when":[{"question":"age","between":[[18,64],[70,70]],"skipped":true}]}`
+  )
+  expect questions[1].contains(`"when age is 18 to 64 or 70 to 70 or skipped"`)
+  expect questions[2].contains(`"when age is -3 to 17 or 65 to 69 or 71 to 99"`)
 }

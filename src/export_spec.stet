@@ -1,18 +1,11 @@
 // What it takes for a written `show` to say the same as a condition.
 part of export
 
-// Whether the test passes for this outcome of its question.
-pub spec fn Test.lists(self, question: Question, outcome: Int) -> Bool {
-  if outcome == question.skip_outcome() { return @skipped == true }
-  @answered == true
-    or (question.choices.get(outcome) is some(choice)
-      and @chose is some(chose)
-      and chose.has(choice))
-}
-
-// A test of free text has no `chose`, and one of a question with choices has no `answered`.
+// Whether the test has only the fields that go with its question's kind.
 pub spec fn Test.suits(self, question: Question) -> Bool {
-  if question.choices.size == 0 { @chose is none } else { @answered is none }
+  (@answered is none or question.kind is :free_text)
+    and (@chose is none or question.kind is :pick_one)
+    and (@between is none or question.kind is :number(_))
 }
 
 // Whether each trigger is an outcome of one of these questions.
@@ -34,16 +27,16 @@ pub spec fn are_tests_for(tests: [Test], triggers: [Trigger], questions: [Questi
       }
     })
     and every at, question in questions {
-      every outcome in 0..question.outcome_count() {
-        is_tested(tests, question, outcome) == is_trigger(triggers, at, outcome)
+      every cell: Text {
+        if outcome_in(question, cell) is some(outcome) {
+          is_tested(tests, question, cell) == is_trigger(triggers, at, outcome)
+        }
       }
     }
 }
 
-pub spec fn is_tested(tests: [Test], question: Question, outcome: Int) -> Bool {
-  any each in tests {
-    each.question == question.id and each.lists(question, outcome)
-  }
+pub spec fn is_tested(tests: [Test], question: Question, cell: Text) -> Bool {
+  any each in tests { each.question == question.id and accepts(each, cell) }
 }
 
 pub spec fn is_trigger(triggers: [Trigger], question: Int, outcome: Int) -> Bool {
@@ -79,6 +72,7 @@ pub spec fn NewQuestion.has_words_of(self, question: Question) -> Bool {
     and @text == question.text
     and (@choices else []) == question.choices
     and @choices is not some([])
+    and (if question.kind is :number(scale) { @number == scale.whole } else { @number is none })
     and @required == question.is_required
 }
 

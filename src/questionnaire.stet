@@ -1,21 +1,33 @@
 // Reads and checks the old tool's questionnaire.
 import json { Json }
 import ./flow { Flow }
+import ./numbers { Range, Scale }
 
 part questionnaire_spec
 
 // The target of a jump that finishes the questionnaire.
 const end_id = "end"
 
-// A question with no choices takes free text.
-pub data Question { id: Text, text: Text, choices: List<Text>, is_required: Bool } where id.size > 0
+// What a question takes, and how its answers are divided into outcomes.
+pub type Kind =
+  | free_text      // one outcome for any text
+  | pick_one       // one for each choice
+  | number(Scale)  // one for each band
+
+pub data Question { id: Text, text: Text, choices: List<Text>, kind: Kind, is_required: Bool }
+  where id.size > 0
 
 // The heading of the column that the new sheet adds beside a question's own.
 pub fn status_heading(id: Str) -> Text { "{id}.status" }
 
-// A question's outcomes are its choices in order, or a single one for any free text. Skipping it
-// comes after those, unless it's required.
-pub fn Question.skip_outcome(self) -> Size { max(@choices.size, 1) }
+// Skipping a question comes after the outcomes of its answers, unless it's required.
+pub fn Question.skip_outcome(self) -> Size {
+  match @kind {
+    :free_text => 1
+    :pick_one => @choices.size
+    :number(scale) => scale.bands.size
+  }
+}
 
 pub fn Question.outcome_count(self) -> Int {
   @skip_outcome() + if @is_required { 0 } else { 1 }
@@ -31,10 +43,18 @@ pub data WrittenQuestion is Json {
   id: Text,
   text: Text,
   choices: List<Text>?,
+  number: Range?,
   required: Bool = false,
   jumps: Map<Text, Text> = Map(),
+  rules: List<Rule>?,
   if_skipped: Text?,
   next: Text?,
+}
+
+pub data Rule is Json { from: Int?, to: Int?, jump: Text }
+
+fn Rule.range(self, whole: Range) -> Range {
+  Range { min: @from else whole.min, max: @to else whole.max }
 }
 
 pub data InvalidQuestionnaire { message: Text }
@@ -76,11 +96,47 @@ fn check_room_for_statuses(questions: [WrittenQuestion], positions: Map<Text, Si
   }
 }
 
+fn WrittenQuestion.checked_scale(self, whole: Range) -> Scale {
+  claim succeeds == @is_valid_number(whole)
+  claim if succeeds { @is_divided_by(whole, result) }
+
+  if @choices is not none { fail @invalid("it takes a number, so it can't have choices") }
+  if not whole.is_within(numbers.widest) {
+    limit = numbers.widest.max.with_commas()
+    fail @invalid("its min and max have to be in order, and at most {limit} from zero")
+  }
+
+  parts = (@rules else []).map(rule => rule.range(whole))
+  for at, part in parts {
+    if not part.is_within(whole) {
+      fail @invalid(
+        "the ends of rule {at + 1} have to be in order, and within {whole.min} to {whole.max}"
+      )
+    }
+  }
+
+  Scale(whole, parts)
+}
+
+fn WrittenQuestion.checked_kind(self) -> Kind {
+  claim succeeds == @has_valid_kind()
+  claim if succeeds { @is_of_kind(result) }
+
+  if @number is some(whole) {
+    if not @jumps.is_empty() { fail @invalid("it takes rules in place of jumps") }
+    return :number(@checked_scale(whole))
+  }
+
+  if @rules is not none { fail @invalid("only a number question can have rules") }
+  if @choices is none { :free_text } else { :pick_one }
+}
+
 // Checks all of a question but where its jumps lead.
 fn WrittenQuestion.checked(self) -> Question {
   claim succeeds == @is_well_formed()
   claim if succeeds { @has_words_of(result) }
 
+  kind = @checked_kind()
   if @choices is some([]) {
     fail @invalid("it has no choices (leave the list out for free text)")
   }
@@ -106,19 +162,41 @@ fn WrittenQuestion.checked(self) -> Question {
     }
   }
 
-  Question { id: @id, text: @text, choices: choices.keys(), is_required: @required }
+  Question { id: @id, text: @text, choices: choices.keys(), kind, is_required: @required }
+}
+
+// Returns the id that the jumps or the rules give for an answer's outcome, if they give one.
+fn WrittenQuestion.own_jump(self, question: Question, outcome: Size) -> Text? {
+  proved require outcome < question.skip_outcome()
+
+  rules = @rules else []
+  match question.kind {
+    :free_text => none
+    :pick_one => @jumps.get(question.choices[outcome])
+    :number(scale) => {
+      rules.first_where(rule => rule.range(scale.whole).has(scale.bands[outcome].min))?.jump
+    }
+  }
 }
 
 // Returns where each outcome leads, for the question at position `at`.
-fn WrittenQuestion.targets(self, at: Size, positions: Map<Text, Size>) -> List<Size> {
+fn WrittenQuestion.targets(
+  self,
+  question: Question,
+  at: Size,
+  positions: Map<Text, Size>,
+) -> List<Size> {
+  proved require @has_words_of(question)
   claim succeeds
     == (goes_forward(@next, at, positions)
       and (@required or goes_forward(@if_skipped, at, positions))
-      and every choice in @listed() { goes_forward(@jumps.get(choice), at, positions) })
-  claim if succeeds and @choices is not some([]) {
-    result.size == max(@listed().size, 1) + Int(not @required) and every outcome, target in result {
+      and (every rule in @listed_rules() { goes_forward(rule.jump, at, positions) })
+      and (question.kind is not :pick_one
+        or every choice in @listed() { goes_forward(@jumps.get(choice), at, positions) }))
+  claim if succeeds {
+    result.size == question.outcome_count() and every outcome, target in result {
       target > at
-        and if @jump_for(outcome) is some(id) {
+        and if @jump_for(question, outcome) is some(id) {
           positions.get(id) == target
         } else {
           target == at + 1
@@ -127,11 +205,13 @@ fn WrittenQuestion.targets(self, at: Size, positions: Map<Text, Size>) -> List<S
   }
 
   usual: Size = @target(@next, at, positions) else at + 1
-  var targets = if @choices is some(choices) {
-    choices.map(choice => @target(@jumps.get(choice), at, positions) else usual)
-  } else {
-    [usual]
-  }
+
+  // A rule that earlier ones cover has no outcome, but its jump has to be valid too.
+  for rule in @rules else [] { _ = @target(rule.jump, at, positions) }
+
+  var targets = List.filled_by(question.skip_outcome(), outcome => {
+    @target(@own_jump(question, outcome), at, positions) else usual
+  })
 
   if not @required { targets.push(@target(@if_skipped, at, positions) else usual) }
   targets
@@ -160,13 +240,25 @@ fn resolve(written: WrittenQuestionnaire) -> Questionnaire {
   for at, question in written.questions {
     invariant questions.size == at and targets.size == at
     invariant every done in 0..at { is_valid_at(written.questions, done) }
-    invariant every done in 0..at { are_targets(written.questions, done, targets[done]) }
+    invariant every done in 0..at {
+      is_read_at(written.questions, done, questions[done], targets[done])
+    }
 
-    questions.push(question.checked())
-    targets.push(question.targets(at, positions))
+    checked = question.checked()
+    targets.push(question.targets(checked, at, positions))
+    questions.push(checked)
   }
 
   Questionnaire { title: written.title, questions, flow: Flow { targets } }
+}
+
+// Returns the id of the question whose number or rules a path such as questions[2].rules[0].to is
+// in.
+fn owner_of(path: Str, source: Str) -> Text? {
+  (position, some(rest)) = (try path.strip_prefix("questions[")).cut_text("].") else return none
+  if rest.cut('.').0.cut('[').0 is not "number" | "rules" { return none }
+  document = json.parse(source) catch _ { return none }
+  Text(try document.at("questions").item(try position.to_int()).at("id").as_text())
 }
 
 // Unknown fields are refused, since a misspelled "jumps" would change every path.
@@ -175,8 +267,10 @@ pub fn decode(source: Str) -> WrittenQuestionnaire {
     json.means_strictly(json.unmarked(json.unmarked(source)), result)
   }
 
-  json.decode_strict<WrittenQuestionnaire>(source.trim_prefix("\u{feff}")) catch e {
-    fail InvalidQuestionnaire { message: "{e}" }
+  unmarked = source.trim_prefix("\u{feff}")
+  json.decode_strict<WrittenQuestionnaire>(unmarked) catch e {
+    id = owner_of(e.path, unmarked) else fail InvalidQuestionnaire { message: "{e}" }
+    fail InvalidQuestionnaire { message: "question {json.quote(id)}: {e}" }
   }
 }
 

@@ -18,8 +18,9 @@ test "the words of a questionnaire are kept" {
   parsed =
     parse(`{"title": "Tea", "questions": [{"id": "a", "text": "Milk?", "choices": ["y", "n"]}]}`)
   expect parsed.title == "Tea"
-  expect parsed.questions
-    == [Question { id: "a", text: "Milk?", choices: ["y", "n"], is_required: false }]
+  expect parsed.questions == [
+    Question { id: "a", text: "Milk?", choices: ["y", "n"], kind: :pick_one, is_required: false },
+  ]
 }
 
 test "an outcome with no jump goes on to the following question" {
@@ -80,4 +81,64 @@ test "a misspelled field, or two jumps for one choice, is refused" {
 
 test "a byte-order mark is ignored" {
   expect parse("\u{feff}" + `{"questions": []}`).questions.is_empty()
+}
+
+const age = `"number": {"min": 0, "max": 120}`
+
+fn age_rules(rules: Str) -> Text { "{age}, \"rules\": [{rules}]" }
+
+test "each band of numbers goes where the first rule that matches it says" {
+  expect middle_targets(age) == [2, 2]
+  expect middle_targets(age_rules(`{"to": 17, "jump": "end"}`)) == [3, 2, 2]
+  expect middle_targets(
+    age_rules(`{"from": 65, "jump": "c"}, {"from": 60, "to": 70, "jump": "end"}`)
+  ) == [2, 3, 2, 2, 2]
+  expect middle_targets(age_rules(`{"jump": "c"}`) + `, "next": "end"`) == [2, 3]
+}
+
+test "a range has to be in order, and near enough to zero" {
+  ends = each(
+    `1, "max": 0`,
+    `0, "max": 1000000001`,
+    `-1000000001, "max": 0`,
+    `0, "max": 9223372036854775807`,
+  )
+  expect refusal(`"number": {"min": ` + ends + "}")
+    == `question "b": its min and max have to be in order, and at most 1,000,000,000 from zero`
+  expect refusal(`"number": {"min": -1000000000, "max": 1000000000}`) == "accepted"
+  expect refusal(`"number": {"min": 3, "max": 3}`) == "accepted"
+}
+
+test "a rule's ends have to be in order, and within the question's range" {
+  ends = each(`"from": -1`, `"to": 121`, `"from": 121`, `"to": -1`, `"from": 9, "to": 8`)
+  expect refusal(age_rules(`{"jump": "c"}, {"jump": "c", ` + ends + "}"))
+    == `question "b": the ends of rule 2 have to be in order, and within 0 to 120`
+}
+
+test "an end that's missing or isn't whole names its question" {
+  expect refusal(`"number": {"min": 0}`) == `question "b": "questions[1].number.max": is needed`
+  expect refusal(`"number": {"min": 0.5, "max": 1}`)
+    .starts_with(`question "b": "questions[1].number.min"`)
+  rule = each(
+    `{"to": 1.5, "jump": "c"}`,
+    `{"to": "1", "jump": "c"}`,
+    `{"to": 1}`,
+    `{"too": 1, "jump": "c"}`,
+  )
+  expect refusal(age_rules(rule)).starts_with(`question "b": "questions[1].rules[0]`)
+}
+
+test "a jump is checked even if no answer is left for it" {
+  expect refusal(age_rules(`{"jump": "c"}, {"jump": "a"}`))
+    == `question "b": its jump to "a" doesn't go forward`
+  expect refusal(age_rules(`{"jump": "c"}`) + `, "required": true, "next": "z"`)
+    == `question "b": it jumps to "z", which doesn't exist`
+}
+
+test "a number has no choices or jumps, and free text and single choices have no rules" {
+  expect refusal(age + each(`, "choices": ["1"]`, `, "choices": []`))
+    == `question "b": it takes a number, so it can't have choices`
+  expect refusal(age + `, "jumps": {"1": "c"}`) == `question "b": it takes rules in place of jumps`
+  expect refusal(each(`"rules": []`, `"choices": ["y"], "rules": [{"jump": "c"}]`))
+    == `question "b": only a number question can have rules`
 }

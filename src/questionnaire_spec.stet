@@ -3,10 +3,12 @@ part of questionnaire
 
 pub spec fn WrittenQuestion.listed(self) -> [Text] { @choices else [] }
 
+pub spec fn WrittenQuestion.listed_rules(self) -> [Rule] { @rules else [] }
+
 // The id that the user wrote for this outcome, or none to go on to the following question.
-pub spec fn WrittenQuestion.jump_for(self, outcome: Int) -> Text? {
-  if 0 <= outcome < @listed().size { return @jumps.get(@listed()[outcome]) else @next }
-  if outcome == 0 { @next } else { @if_skipped else @next }
+pub spec fn WrittenQuestion.jump_for(self, question: Question, outcome: Int) -> Text? {
+  if not 0 <= outcome < question.skip_outcome() { return @if_skipped else @next }
+  @own_jump(question, Size(outcome)) else @next
 }
 
 // Whether `id` names this position: a question's, or the end's.
@@ -15,15 +17,16 @@ pub spec fn is_named(questions: [WrittenQuestion], position: Int, id: Text) -> B
   position == questions.size and id == "end"
 }
 
-pub spec fn are_targets(questions: [WrittenQuestion], at: Int, targets: [Size]) -> Bool {
-  require 0 <= at < questions.size
+// Whether each rule matches all the numbers of a band, or none of them.
+pub spec fn WrittenQuestion.is_divided_by(self, whole: Range, scale: Scale) -> Bool {
+  scale.whole == whole and every rule in @listed_rules() { scale.respects(rule.range(whole)) }
+}
 
-  every outcome, target in targets {
-    if questions[at].jump_for(outcome) is some(id) {
-      is_named(questions, target, id)
-    } else {
-      target == at + 1
-    }
+pub spec fn WrittenQuestion.is_of_kind(self, kind: Kind) -> Bool {
+  match kind {
+    :free_text => @number is none and @choices is none
+    :pick_one => @number is none and @choices is not none
+    :number(scale) => @number is some(whole) and @is_divided_by(whole, scale)
   }
 }
 
@@ -32,13 +35,32 @@ pub spec fn WrittenQuestion.has_words_of(self, question: Question) -> Bool {
     and question.text == @text
     and question.choices == @listed()
     and question.is_required == @required
+    and @is_of_kind(question.kind)
 }
 
-// Whether `survey` has these questions, and each of its targets is where the user said to jump.
+// Whether `question` is the one written at `at`, and each target is where the user said to jump.
+pub spec fn is_read_at(
+  questions: [WrittenQuestion],
+  at: Int,
+  question: Question,
+  targets: [Size],
+) -> Bool {
+  require 0 <= at < questions.size
+
+  questions[at].has_words_of(question)
+    and targets.size == question.outcome_count()
+    and every outcome, target in targets {
+      if questions[at].jump_for(question, outcome) is some(id) {
+        is_named(questions, target, id)
+      } else {
+        target == at + 1
+      }
+    }
+}
+
 pub spec fn is_read_as(questions: [WrittenQuestion], survey: Questionnaire) -> Bool {
-  survey.questions.size == questions.size and every at, question in questions {
-    question.has_words_of(survey.questions[at])
-      and are_targets(questions, at, survey.flow.targets[at])
+  survey.questions.size == questions.size and every at in 0..questions.size {
+    is_read_at(questions, at, survey.questions[at], survey.flow.targets[at])
   }
 }
 
@@ -79,8 +101,22 @@ pub spec fn are_ids_valid(questions: [WrittenQuestion]) -> Bool {
   }
 }
 
+pub spec fn WrittenQuestion.is_valid_number(self, whole: Range) -> Bool {
+  @choices is none
+    and -1_000_000_000 <= whole.min <= whole.max <= 1_000_000_000
+    and every rule in @listed_rules() {
+      whole.min <= (rule.from else whole.min) <= (rule.to else whole.max) <= whole.max
+    }
+}
+
+pub spec fn WrittenQuestion.has_valid_kind(self) -> Bool {
+  if @number is some(whole) { return @jumps.size == 0 and @is_valid_number(whole) }
+  @rules is none
+}
+
 pub spec fn WrittenQuestion.is_well_formed(self) -> Bool {
-  @choices is not some([])
+  @has_valid_kind()
+    and @choices is not some([])
     and (not @required or @if_skipped is none)
     and (every choice, _ in @jumps { @listed().has(choice) })
     and every at, choice in @listed() {
@@ -101,6 +137,7 @@ pub spec fn is_valid_at(questions: [WrittenQuestion], at: Int) -> Bool {
   question.is_well_formed()
     and is_forward(questions, at, question.next)
     and is_forward(questions, at, question.if_skipped)
+    and (every rule in question.listed_rules() { is_forward(questions, at, rule.jump) })
     and every choice in question.listed() { is_forward(questions, at, question.jumps.get(choice)) }
 }
 

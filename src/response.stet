@@ -1,13 +1,14 @@
 // Works out what happened to one person at each question, from the cells that the old tool kept.
 import ./flow { Outcome, fits, leads_to, only_the_path_steers }
+import ./numbers { is_between }
 import ./questionnaire { Question, Questionnaire }
 
 // `:stopped` is a required question left blank, so that the person went no further. `:stranded` is
 // an answer to a question that isn't on their final path.
 pub type Entry = answered(Text) | skipped | stopped | not_asked | stranded(Text)
 
-// An answer on the path that isn't one of its question's choices, so that the path is unknown.
-pub data UnknownChoice { question: Size }
+// An answer on the path that its question doesn't allow, so that the path is unknown.
+pub data InvalidAnswer { question: Size }
 
 // `Str.is_blank`, for a proof's texts, which have no limit on their size.
 pub spec fn is_blank(cell: [u8]) -> Bool {
@@ -20,9 +21,22 @@ pub spec fn outcome_in(question: Question, cell: Text) -> Outcome {
 
   if is_blank(cell) and question.is_required { return none }
   if is_blank(cell) { return question.skip_outcome() }
-  if question.choices.size == 0 { return 0 }
-  position = question.choices.find_where(choice => choice == cell) else return none
-  Size(position)
+  position = match question.kind {
+    :free_text => some(0)
+    :pick_one => question.choices.find_where(choice => choice == cell)
+    :number(scale) => scale.bands.find_where(band => is_between(cell, band.min, band.max))
+  }
+
+  Size(try position)
+}
+
+// Whether a cell that isn't blank is an answer to the question.
+pub spec fn is_allowed(question: Question, cell: Text) -> Bool {
+  match question.kind {
+    :free_text => true
+    :pick_one => question.choices.has(cell)
+    :number(scale) => is_between(cell, scale.whole.min, scale.whole.max)
+  }
 }
 
 fn outcome_of(question: Question, cell: Text) -> Outcome {
@@ -30,7 +44,9 @@ fn outcome_of(question: Question, cell: Text) -> Outcome {
   claim if result is some(outcome) { outcome < question.outcome_count() }
   claim (result == question.skip_outcome()) == (cell.is_blank() and not question.is_required)
   claim (result is none) == (is_unknown(question, cell) or cell.is_blank() and question.is_required)
-  claim if result is some(outcome) and outcome < question.choices.size {
+  claim if question.kind is :pick_one
+      and result is some(outcome)
+      and outcome < question.choices.size {
     question.choices[outcome] == cell
   }
 
@@ -38,12 +54,15 @@ fn outcome_of(question: Question, cell: Text) -> Outcome {
     return if question.is_required { none } else { question.skip_outcome() }
   }
 
-  if question.choices.is_empty() { return 0 }
-  question.choices.find(cell)
+  match question.kind {
+    :free_text => 0
+    :pick_one => question.choices.find(cell)
+    :number(scale) => scale.band_of(cell)
+  }
 }
 
 spec fn is_unknown(question: Question, cell: Text) -> Bool {
-  not cell.is_blank() and not question.choices.is_empty() and not question.choices.has(cell)
+  not cell.is_blank() and not is_allowed(question, cell)
 }
 
 pub spec fn outcomes_in(survey: Questionnaire, cells: [Text]) -> [Outcome] {
@@ -92,7 +111,7 @@ pub fn classify(survey: Questionnaire, cells: [Text]) -> List<Entry> {
     } else if cell.is_blank() {
       entries.push(if outcomes[at] is none { :stopped } else { :skipped })
     } else {
-      if outcomes[at] is none { fail UnknownChoice { question: at } }
+      if outcomes[at] is none { fail InvalidAnswer { question: at } }
       entries.push(:answered(cell))
     }
   }

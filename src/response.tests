@@ -40,7 +40,7 @@ test "nothing is asked after a required question that's blank" {
 }
 
 test "an unknown choice is refused on the path, and stranded off it" {
-  expect entries_of("yes,coal,,40,") fails UnknownChoice { question: 1 }
-  expect entries_of("Yes,,,40,") fails UnknownChoice { question: 0 }
+  expect entries_of("yes,coal,,40,") fails InvalidAnswer { question: 1 }
+  expect entries_of("Yes,,,40,") fails InvalidAnswer { question: 0 }
   expect entries_of("no,coal,,40,")[1] == :stranded("coal")
 }

@@ -2,7 +2,7 @@
 import csv
 import json
 import ./questionnaire { Question, Questionnaire, have_own_columns, status_heading }
-import ./response { Entry, is_asked, is_blank, is_true_to }
+import ./response { Entry, is_allowed, is_asked, is_blank, is_true_to }
 
 part sheet_proof, sheet_spec
 
@@ -176,6 +176,16 @@ fn list_stranded(
   }
 }
 
+// Says why an answer isn't allowed.
+fn refusal(question: Question, answer: Str) -> Text {
+  allowed: Text = match question.kind {
+    :free_text | :pick_one => "a choice of"
+    :number(scale) => "a whole number from {scale.whole.min} to {scale.whole.max} for"
+  }
+
+  "{json.quote(answer)} isn't {allowed} the question {json.quote(question.id)}"
+}
+
 fn convert_rows(survey: Questionnaire, source: Str) -> Converted {
   proved require have_own_columns(survey.questions)
   claim if succeeds { is_sheet(source, result.old_header, result.old_rows) }
@@ -245,10 +255,8 @@ fn convert_rows(survey: Questionnaire, source: Str) -> Converted {
     row = reader.row_number
     cells = columns.questions.map(column => reader.row[column])
     prove cells == cells_in(survey, header, reader.row)
-    entries = response.classify(survey, cells) catch unknown {
-      answer = json.quote(cells[unknown.question])
-      id = json.quote(survey.questions[unknown.question].id)
-      problems.push("row {row}: {answer} isn't a choice of the question {id}")
+    entries = response.classify(survey, cells) catch e {
+      problems.push("row {row}: {refusal(survey.questions[e.question], cells[e.question])}")
       continue
     }
 

@@ -112,9 +112,7 @@ pub spec fn has_known_path(survey: Questionnaire, cells: [Text]) -> Bool {
   require cells.size == survey.questions.size
 
   every at, question in survey.questions {
-    if is_asked(survey, cells, at) and not is_blank(cells[at]) {
-      question.choices.size == 0 or question.choices.has(cells[at])
-    }
+    if is_asked(survey, cells, at) and not is_blank(cells[at]) { is_allowed(question, cells[at]) }
   }
 }
 

@@ -5,18 +5,33 @@ import ./export { NewQuestion, NewQuestionnaire, Test, is_export_of, is_trigger 
 import ./flow {
   going_on_loses_nothing, leads_to, reachable_is_asked, unreachable_is_never_asked, way_to,
 }
+import ./numbers { Range, is_between }
 import ./questionnaire {
-  Question, Questionnaire, WrittenQuestion, are_distinct, is_read_as, is_valid,
+  Question, Questionnaire, Rule, WrittenQuestion, are_distinct, is_read_as, is_valid,
 }
 import ./response { is_asked, is_blank, outcome_in, outcomes_in }
 
 part tools_proof
 
 // Whether either tool lets someone go on from a question with this in its cell.
-pub spec fn gets_past(choices: List<Text>?, is_required: Bool, cell: Text) -> Bool {
+pub spec fn gets_past(choices: List<Text>?, number: Range?, is_required: Bool, cell: Text) -> Bool {
   if is_blank(cell) { return not is_required }
+  if number is some(whole) { return is_between(cell, whole.min, whole.max) }
   listed = choices else return true
   listed.has(cell)
+}
+
+pub spec fn matches(rule: Rule, question: WrittenQuestion, cell: Text) -> Bool {
+  whole = question.number else return false
+  is_between(cell, rule.from else whole.min, rule.to else whole.max)
+}
+
+// The jump that the old tool has for this cell, before it looks at `next`.
+pub spec fn jump_taken(question: WrittenQuestion, cell: Text) -> Text? {
+  if is_blank(cell) { return question.if_skipped }
+  rules = question.rules else return question.jumps.get(cell)
+  first = rules.find_where(rule => matches(rule, question, cell)) else return none
+  rules[first].jump
 }
 
 // Where the old tool goes from the question at `at`. No question has the id "end".
@@ -24,9 +39,11 @@ pub spec fn old_tool_goes(questions: [WrittenQuestion], at: Int, cell: Text) -> 
   require 0 <= at < questions.size
 
   question = questions[at]
-  if not gets_past(question.choices, question.required, cell) { return questions.size }
-  own_jump: Text? = if is_blank(cell) { question.if_skipped } else { question.jumps.get(cell) }
-  jump = own_jump else question.next
+  if not gets_past(question.choices, question.number, question.required, cell) {
+    return questions.size
+  }
+
+  jump = jump_taken(question, cell) else question.next
   id = jump else return at + 1
   questions.find_where(each => each.id == id) else questions.size
 }
@@ -48,7 +65,10 @@ pub spec fn old_tool_asks(
 
 pub spec fn accepts(check: Test, cell: Text) -> Bool {
   if is_blank(cell) { return check.skipped == true }
-  check.answered == true or (check.chose is some(chose) and chose.has(cell))
+  check.answered == true
+    or (check.chose is some(chose) and chose.has(cell))
+    or (check.between is some(ranges)
+      and any range in ranges { is_between(cell, range.0, range.1) })
 }
 
 // `earlier` says which of the questions so far were shown.
@@ -75,7 +95,13 @@ pub spec fn new_tool_asks(questions: [NewQuestion], cells: [Text], count: Int) -
   if count == 0 { return [] }
   earlier = new_tool_asks(questions, cells, count - 1)
   has_stopped = any at, was_shown in earlier {
-    was_shown and not gets_past(questions[at].choices, questions[at].required, cells[at])
+    was_shown
+      and not gets_past(
+        questions[at].choices,
+        questions[at].number,
+        questions[at].required,
+        cells[at],
+      )
   }
 
   is_shown = match questions[count - 1].show {
@@ -102,6 +128,7 @@ pub spec fn read_the_same(written: [WrittenQuestion], new: [NewQuestion]) -> Boo
   new.size == written.size and every at, question in written {
     new[at].text == question.text
       and new[at].choices == question.choices
+      and new[at].number == question.number
       and new[at].required == question.required
   }
 }

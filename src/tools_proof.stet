@@ -111,7 +111,12 @@ pub proof fn exports_only_look_back(
 }
 
 pub spec fn cell_for(question: Question, outcome: Int) -> Text {
-  if outcome == question.skip_outcome() { "" } else { question.choices.get(outcome) else "x" }
+  if not 0 <= outcome < question.skip_outcome() { return "" }
+  match question.kind {
+    :free_text => "x"
+    :pick_one => question.choices[outcome]
+    :number(scale) => "{scale.bands[outcome].min}"
+  }
 }
 
 // Answers that have these outcomes.
