@@ -15,6 +15,7 @@ pub data NewQuestion is Json {
   text: Text,
   choices: List<Text>?,
   number: Range?,
+  tick_all: Bool?,
   required: Bool,
   show: Show,
   show_in_words: Text,
@@ -30,6 +31,8 @@ pub data Test is Json {
   chose: List<Text>? = none,
   answered: Bool? = none,
   between: List<(Int, Int)>? = none,
+  ticked: List<Text>? = none,
+  not_ticked: List<Text>? = none,
   skipped: Bool? = none,
 }
 
@@ -37,28 +40,54 @@ fn ranges_of(scale: Scale, outcomes: [Size]) -> List<(Int, Int)> {
   numbers.runs(outcomes).map(run => (scale.bands[run.min].min, scale.bands[run.max].max))
 }
 
-fn test_of(question: Question, triggers: [Trigger]) -> Test {
+// Passes if one of a run of outcomes is ticked, unless a choice that comes before them in
+// `precedence` is ticked too, and isn't one of the `wanted` ones.
+fn test_of_run(question: Question, precedence: [Text], wanted: Set<Text>, run: Range) -> Test {
+  inside = Set.of(precedence[run.min..run.max + 1])
+  ahead = Set.of(precedence[..run.min])
+  overruling = question.choices.filter(choice => ahead.has(choice) and not wanted.has(choice))
+  Test {
+    question: question.id,
+    ticked: question.choices.filter(choice => inside.has(choice)),
+    not_ticked: if overruling.is_empty() { none } else { overruling },
+  }
+}
+
+fn tests_of_ticks(question: Question, precedence: [Text], outcomes: [Size]) -> List<Test> {
+  wanted = Set.of(outcomes.map(outcome => precedence[outcome]))
+  numbers.runs(outcomes).map(run => test_of_run(question, precedence, wanted, run))
+}
+
+// Takes one or more outcomes, none of which is the skip.
+fn tests_of_answers(question: Question, outcomes: [Size]) -> List<Test> {
+  named = Test { question: question.id }
+  match question.kind {
+    :free_text => [Test { ..named, answered: true }]
+    :pick_one => [Test { ..named, chose: outcomes.map(outcome => question.choices[outcome]) }]
+    :number(scale) => [Test { ..named, between: ranges_of(scale, outcomes) }]
+    :tick_all(precedence) => tests_of_ticks(question, precedence, outcomes)
+  }
+}
+
+fn tests_about(question: Question, triggers: [Trigger]) -> List<Test> {
   proved require question.has_distinct_choices()
   proved require every trigger in triggers { trigger.outcome < question.outcome_count() }
-  claim result.question == question.id and result.suits(question)
+  claim every each in result { each.question == question.id and each.suits(question) }
   claim every cell: Text {
     if outcome_in(question, cell) is some(outcome) {
-      accepts(result, cell) == any trigger in triggers { trigger.outcome == outcome }
+      is_tested(result, question, cell) == any trigger in triggers { trigger.outcome == outcome }
     }
   }
 
   answers = triggers.map(trigger => trigger.outcome).filter(each => each != question.skip_outcome())
-  var named = Test { question: question.id }
-  if answers.size < triggers.size { named.skipped = true }
-  if answers.is_empty() { return named }
-
-  match question.kind {
-    :free_text => named.answered = true
-    :pick_one => named.chose = answers.map(outcome => question.choices[outcome])
-    :number(scale) => named.between = ranges_of(scale, answers)
+  var tests: List<Test> = if answers.is_empty() {
+    [Test { question: question.id }]
+  } else {
+    tests_of_answers(question, answers)
   }
 
-  named
+  if answers.size < triggers.size { tests[tests.size - 1].skipped = true }
+  tests
 }
 
 fn tests_of(triggers: [Trigger], questions: [Question]) -> List<Test> {
@@ -76,7 +105,7 @@ fn tests_of(triggers: [Trigger], questions: [Question]) -> List<Test> {
     any run in runs { run.has(trigger) }
   }
 
-  runs.map(run => test_of(questions[run[0].question], run))
+  runs.flat_map(run => tests_about(questions[run[0].question], run))
 }
 
 fn show_of(condition: Condition, earlier: [Question]) -> Show {
@@ -102,9 +131,16 @@ fn id_in_words(id: Str) -> Text {
   if is_unclear { json.quote(id) } else { id }
 }
 
+fn listed(choices: [Text]) -> Text { choices.map(choice => json.quote(choice)).join(", ") }
+
 fn Test.in_words(self) -> Text {
   var outcomes = (@chose else []).map(choice => json.quote(choice))
   for (low, high) in @between else [] { outcomes.push("{low} to {high}") }
+  if @ticked is some(ticked) {
+    none_of = if @not_ticked is some(others) { " and none of {listed(others)}" } else { "" }
+    outcomes.push("ticked (any of {listed(ticked)}{none_of})")
+  }
+
   if @answered == true { outcomes.push("answered") }
   if @skipped == true { outcomes.push("skipped") }
   "{id_in_words(@question)} is {outcomes.join(" or ")}"
@@ -131,6 +167,7 @@ fn new_questionnaire(survey: Questionnaire, conditions: [Condition]) -> NewQuest
       text: question.text,
       choices: if question.choices.is_empty() { none } else { question.choices },
       number: if question.kind is :number(scale) { scale.whole } else { none },
+      tick_all: if question.kind is :tick_all(_) { true } else { none },
       required: question.is_required,
       show_in_words: show.in_words(),
       show,

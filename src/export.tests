@@ -93,3 +93,32 @@ test "a number keeps its range and loses its rules, and ranges ascend and are jo
   expect questions[1].contains(`"when age is 18 to 64 or 70 to 70 or skipped"`)
   expect questions[2].contains(`"when age is -3 to 17 or 65 to 69 or 71 to 99"`)
 }
+
+const modes = `
+  {"questions": [
+    {"id": "modes", "text": "", "choices": ["bus", "tram", "van", "car", "bike", "foot"], "tick_all": true,
+     "if_skipped": "fare", "next": "end",
+     "rules": [{"ticked": ["tram"], "jump": "fare"}, {"ticked": ["car", "van"], "jump": "parking"},
+       {"ticked": ["bus", "car"], "jump": "fare"}]},
+    {"id": "fare", "text": "", "next": "end"},
+    {"id": "parking", "text": ""}
+  ]}
+  `
+
+test "a tick-all question loses its rules, and a test leaves out the ticks that overrule it" {
+  questions = exported(modes).at("questions").list(f: question => question.json())
+  expect questions[0].contains(`"bike","foot"],"tick_all":true,"required":false,"show":"always"`)
+  expect questions[2].contains(
+    `{"when":[{"question":"modes","ticked":["van","car"],"not_ticked":["tram"]}]}`
+  )
+  expect questions[1].contains(
+    `{"when":[{"question":"modes","ticked":["tram"]},`
+      + `{"question":"modes","ticked":["bus"],"not_ticked":["van","car"],"skipped":true}]}`
+  )
+}
+
+test "ticks are given in words" {
+  expect exported(modes).at("questions").item(1).at("show_in_words").text()
+    == `when modes is ticked (any of "tram"), or `
+      + `modes is ticked (any of "bus" and none of "van", "car") or skipped`
+}

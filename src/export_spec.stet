@@ -6,6 +6,7 @@ pub spec fn Test.suits(self, question: Question) -> Bool {
   (@answered is none or question.kind is :free_text)
     and (@chose is none or question.kind is :pick_one)
     and (@between is none or question.kind is :number(_))
+    and (@ticked is none and @not_ticked is none or question.kind is :tick_all(_))
 }
 
 // Whether each trigger is an outcome of one of these questions.
@@ -73,6 +74,7 @@ pub spec fn NewQuestion.has_words_of(self, question: Question) -> Bool {
     and (@choices else []) == question.choices
     and @choices is not some([])
     and (if question.kind is :number(scale) { @number == scale.whole } else { @number is none })
+    and (@tick_all == true) == (question.kind is :tick_all(_))
     and @required == question.is_required
 }
 

@@ -2,6 +2,7 @@
 import json { Json }
 import ./flow { Flow }
 import ./numbers { Range, Scale }
+import ./ticks
 
 part questionnaire_spec
 
@@ -10,9 +11,10 @@ const end_id = "end"
 
 // What a question takes, and how its answers are divided into outcomes.
 pub type Kind =
-  | free_text      // one outcome for any text
-  | pick_one       // one for each choice
-  | number(Scale)  // one for each band
+  | free_text                         // one outcome for any text
+  | pick_one                          // one for each choice
+  | number(Scale)                     // one for each band
+  | tick_all(precedence: List<Text>)  // one for each choice, when it's the foremost tick
 
 pub data Question { id: Text, text: Text, choices: List<Text>, kind: Kind, is_required: Bool }
   where id.size > 0
@@ -26,6 +28,7 @@ pub fn Question.skip_outcome(self) -> Size {
     :free_text => 1
     :pick_one => @choices.size
     :number(scale) => scale.bands.size
+    :tick_all(precedence) => precedence.size
   }
 }
 
@@ -44,6 +47,7 @@ pub data WrittenQuestion is Json {
   text: Text,
   choices: List<Text>?,
   number: Range?,
+  tick_all: Bool = false,
   required: Bool = false,
   jumps: Map<Text, Text> = Map(),
   rules: List<Rule>?,
@@ -51,11 +55,13 @@ pub data WrittenQuestion is Json {
   next: Text?,
 }
 
-pub data Rule is Json { from: Int?, to: Int?, jump: Text }
+pub data Rule is Json { from: Int?, to: Int?, ticked: List<Text>?, jump: Text }
 
 fn Rule.range(self, whole: Range) -> Range {
   Range { min: @from else whole.min, max: @to else whole.max }
 }
+
+fn Rule.named(self) -> [Text] { @ticked else [] }
 
 pub data InvalidQuestionnaire { message: Text }
 
@@ -100,35 +106,86 @@ fn WrittenQuestion.checked_scale(self, whole: Range) -> Scale {
   claim succeeds == @is_valid_number(whole)
   claim if succeeds { @is_divided_by(whole, result) }
 
-  if @choices is not none { fail @invalid("it takes a number, so it can't have choices") }
+  if @choices is not none or @tick_all {
+    fail @invalid("it takes a number, so it can't have choices or ticks")
+  }
+
   if not whole.is_within(numbers.widest) {
     limit = numbers.widest.max.with_commas()
     fail @invalid("its min and max have to be in order, and at most {limit} from zero")
   }
 
-  parts = (@rules else []).map(rule => rule.range(whole))
-  for at, part in parts {
-    if not part.is_within(whole) {
+  rules = @rules else []
+  for at, rule in rules {
+    if rule.ticked is not none {
+      fail @invalid("rule {at + 1} is for ticks, and not a number")
+    }
+
+    if not rule.range(whole).is_within(whole) {
       fail @invalid(
         "the ends of rule {at + 1} have to be in order, and within {whole.min} to {whole.max}"
       )
     }
   }
 
-  Scale(whole, parts)
+  Scale(whole, rules.map(rule => rule.range(whole)))
+}
+
+// Checks the rule at position `at` of a tick-all question.
+fn WrittenQuestion.check_ticked(self, at: Size, rule: Rule, choices: Set<Text>) {
+  proved require every choice: Text { choices.has(choice) == @listed().has(choice) }
+  claim succeeds == rule.is_for_ticks_of(@listed())
+
+  if rule.from is not none or rule.to is not none {
+    fail @invalid("rule {at + 1} is for a number, and not ticks")
+  }
+
+  if rule.named().is_empty() { fail @invalid("rule {at + 1} names no choices") }
+  var named = Set<Text>()
+  for choice in rule.named() {
+    if not choices.has(choice) {
+      fail @invalid("rule {at + 1} names {json.quote(choice)}, which isn't one of its choices")
+    }
+
+    if not named.add(choice) {
+      fail @invalid("rule {at + 1} names {json.quote(choice)} twice")
+    }
+  }
+}
+
+fn WrittenQuestion.checked_precedence(self) -> List<Text> {
+  claim succeeds == @is_valid_tick_all()
+  claim if succeeds { @is_ranked_by(result) }
+
+  choices = @choices else fail @invalid("it's tick-all, so it needs choices")
+  if choices.first_where(choice => choice.has(';')) is some(choice) {
+    fail @invalid("the choice {json.quote(choice)} has a semicolon, which separates ticks")
+  }
+
+  rules = @rules else []
+  known = Set.of(choices)
+  for at, rule in rules { @check_ticked(at, rule, known) }
+  ticks.by_precedence(choices, rules.map(rule => rule.named()))
 }
 
 fn WrittenQuestion.checked_kind(self) -> Kind {
   claim succeeds == @has_valid_kind()
   claim if succeeds { @is_of_kind(result) }
 
-  if @number is some(whole) {
-    if not @jumps.is_empty() { fail @invalid("it takes rules in place of jumps") }
-    return :number(@checked_scale(whole))
+  if @number is none and not @tick_all {
+    if @rules is not none {
+      fail @invalid("only a number or tick-all question can have rules")
+    }
+
+    return if @choices is none { :free_text } else { :pick_one }
   }
 
-  if @rules is not none { fail @invalid("only a number question can have rules") }
-  if @choices is none { :free_text } else { :pick_one }
+  if not @jumps.is_empty() { fail @invalid("it takes rules in place of jumps") }
+  if @number is some(whole) {
+    :number(@checked_scale(whole))
+  } else {
+    :tick_all(@checked_precedence())
+  }
 }
 
 // Checks all of a question but where its jumps lead.
@@ -176,6 +233,7 @@ fn WrittenQuestion.own_jump(self, question: Question, outcome: Size) -> Text? {
     :number(scale) => {
       rules.first_where(rule => rule.range(scale.whole).has(scale.bands[outcome].min))?.jump
     }
+    :tick_all(precedence) => rules.first_where(rule => rule.named().has(precedence[outcome]))?.jump
   }
 }
 

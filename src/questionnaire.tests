@@ -136,9 +136,51 @@ test "a jump is checked even if no answer is left for it" {
 }
 
 test "a number has no choices or jumps, and free text and single choices have no rules" {
-  expect refusal(age + each(`, "choices": ["1"]`, `, "choices": []`))
-    == `question "b": it takes a number, so it can't have choices`
+  expect refusal(age + each(`, "choices": ["1"]`, `, "choices": []`, `, "tick_all": true`))
+    == `question "b": it takes a number, so it can't have choices or ticks`
   expect refusal(age + `, "jumps": {"1": "c"}`) == `question "b": it takes rules in place of jumps`
   expect refusal(each(`"rules": []`, `"choices": ["y"], "rules": [{"jump": "c"}]`))
-    == `question "b": only a number question can have rules`
+    == `question "b": only a number or tick-all question can have rules`
+}
+
+const modes = `"choices": ["bus", "car", "van"], "tick_all": true`
+
+fn mode_rules(rules: Str) -> Text { "{modes}, \"rules\": [{rules}]" }
+
+test "each choice to tick goes where the first rule that names it says" {
+  parsed = with_middle(
+    mode_rules(`{"ticked": ["van"], "jump": "end"}, {"ticked": ["van", "car"], "jump": "c"}`)
+      + `, "next": "end"`
+  )
+  expect parsed.questions[1].kind == :tick_all(["van", "car", "bus"])
+  expect parsed.flow.targets[1] == [3, 2, 3, 3]
+}
+
+test "a tick-all question needs choices with no semicolons, and has no jumps" {
+  expect refusal(`"tick_all": true`) == `question "b": it's tick-all, so it needs choices`
+  expect refusal(`"tick_all": true, "choices": ` + each(`[]`, `[" "]`, `["a", "a"]`))
+    .starts_with(`question "b": `)
+  expect refusal(`"tick_all": true, "choices": ["a;b"]`)
+    == `question "b": the choice "a;b" has a semicolon, which separates ticks`
+  expect refusal(modes + `, "jumps": {"car": "c"}`)
+    == `question "b": it takes rules in place of jumps`
+  expect refusal(`"tick_all": false, "choices": ["a;b"], "jumps": {"a;b": "c"}`) == "accepted"
+}
+
+test "a rule for ticks names one or more choices, each once" {
+  expect refusal(mode_rules(each(`{"jump": "c"}`, `{"ticked": [], "jump": "c"}`)))
+    == `question "b": rule 1 names no choices`
+  expect refusal(mode_rules(`{"ticked": ["Car"], "jump": "c"}`))
+    == `question "b": rule 1 names "Car", which isn't one of its choices`
+  expect refusal(mode_rules(`{"ticked": ["car", "bus", "car"], "jump": "c"}`))
+    == `question "b": rule 1 names "car" twice`
+  expect refusal(mode_rules(`{"ticked": ["car"], "jump": "c"}, {"ticked": ["car"], "jump": "b"}`))
+    == `question "b": its jump to "b" doesn't go forward`
+}
+
+test "a rule has to be for its question's kind" {
+  expect refusal(mode_rules(`{"ticked": ["car"], "jump": "c", ` + each(`"from": 1}`, `"to": 1}`)))
+    == `question "b": rule 1 is for a number, and not ticks`
+  expect refusal(age_rules(`{"ticked": [], "jump": "c"}`))
+    == `question "b": rule 1 is for ticks, and not a number`
 }

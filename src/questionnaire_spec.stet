@@ -22,11 +22,16 @@ pub spec fn WrittenQuestion.is_divided_by(self, whole: Range, scale: Scale) -> B
   scale.whole == whole and every rule in @listed_rules() { scale.respects(rule.range(whole)) }
 }
 
+pub spec fn WrittenQuestion.is_ranked_by(self, precedence: [Text]) -> Bool {
+  ticks.is_precedence(precedence, @listed(), @listed_rules().map(rule => rule.ticked else []))
+}
+
 pub spec fn WrittenQuestion.is_of_kind(self, kind: Kind) -> Bool {
   match kind {
-    :free_text => @number is none and @choices is none
-    :pick_one => @number is none and @choices is not none
-    :number(scale) => @number is some(whole) and @is_divided_by(whole, scale)
+    :free_text => @number is none and not @tick_all and @choices is none
+    :pick_one => @number is none and not @tick_all and @choices is not none
+    :number(scale) => @number is some(whole) and not @tick_all and @is_divided_by(whole, scale)
+    :tick_all(precedence) => @number is none and @tick_all and @is_ranked_by(precedence)
   }
 }
 
@@ -103,14 +108,30 @@ pub spec fn are_ids_valid(questions: [WrittenQuestion]) -> Bool {
 
 pub spec fn WrittenQuestion.is_valid_number(self, whole: Range) -> Bool {
   @choices is none
+    and not @tick_all
     and -1_000_000_000 <= whole.min <= whole.max <= 1_000_000_000
     and every rule in @listed_rules() {
-      whole.min <= (rule.from else whole.min) <= (rule.to else whole.max) <= whole.max
+      rule.ticked is none
+        and whole.min <= (rule.from else whole.min) <= (rule.to else whole.max) <= whole.max
     }
+}
+
+pub spec fn Rule.is_for_ticks_of(self, choices: [Text]) -> Bool {
+  named = @ticked else return false
+  @from is none and @to is none and named.size > 0 and every at, choice in named {
+    choices.has(choice) and every earlier in 0..at { named[earlier] != choice }
+  }
+}
+
+pub spec fn WrittenQuestion.is_valid_tick_all(self) -> Bool {
+  @choices is not none
+    and (every choice in @listed() { not choice.has(';') })
+    and every rule in @listed_rules() { rule.is_for_ticks_of(@listed()) }
 }
 
 pub spec fn WrittenQuestion.has_valid_kind(self) -> Bool {
   if @number is some(whole) { return @jumps.size == 0 and @is_valid_number(whole) }
+  if @tick_all { return @jumps.size == 0 and @is_valid_tick_all() }
   @rules is none
 }
 

@@ -2,6 +2,7 @@
 import ./flow { Outcome, fits, leads_to, only_the_path_steers }
 import ./numbers { is_between }
 import ./questionnaire { Question, Questionnaire }
+import ./ticks { is_ticked, is_ticks_of }
 
 // `:stopped` is a required question left blank, so that the person went no further. `:stranded` is
 // an answer to a question that isn't on their final path.
@@ -25,6 +26,9 @@ pub spec fn outcome_in(question: Question, cell: Text) -> Outcome {
     :free_text => some(0)
     :pick_one => question.choices.find_where(choice => choice == cell)
     :number(scale) => scale.bands.find_where(band => is_between(cell, band.min, band.max))
+    :tick_all(precedence) if is_ticks_of(cell, precedence) =>
+      precedence.find_where(choice => is_ticked(cell, choice))
+    :tick_all(_) => none
   }
 
   Size(try position)
@@ -36,6 +40,7 @@ pub spec fn is_allowed(question: Question, cell: Text) -> Bool {
     :free_text => true
     :pick_one => question.choices.has(cell)
     :number(scale) => is_between(cell, scale.whole.min, scale.whole.max)
+    :tick_all(precedence) => is_ticks_of(cell, precedence)
   }
 }
 
@@ -58,6 +63,7 @@ fn outcome_of(question: Question, cell: Text) -> Outcome {
     :free_text => 0
     :pick_one => question.choices.find(cell)
     :number(scale) => scale.band_of(cell)
+    :tick_all(precedence) => ticks.foremost(precedence, cell)
   }
 }
 

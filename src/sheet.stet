@@ -181,6 +181,7 @@ fn refusal(question: Question, answer: Str) -> Text {
   allowed: Text = match question.kind {
     :free_text | :pick_one => "a choice of"
     :number(scale) => "a whole number from {scale.whole.min} to {scale.whole.max} for"
+    :tick_all(_) => "one or more different choices, joined by \";\", of"
   }
 
   "{json.quote(answer)} isn't {allowed} the question {json.quote(question.id)}"

@@ -10,19 +10,26 @@ import ./questionnaire {
   Question, Questionnaire, Rule, WrittenQuestion, are_distinct, is_read_as, is_valid,
 }
 import ./response { is_asked, is_blank, outcome_in, outcomes_in }
+import ./ticks { is_ticks_of, ticks_any }
 
 part tools_proof
 
 // Whether either tool lets someone go on from a question with this in its cell.
-pub spec fn gets_past(choices: List<Text>?, number: Range?, is_required: Bool, cell: Text) -> Bool {
+pub spec fn gets_past(
+  choices: List<Text>?,
+  number: Range?,
+  is_tick_all: Bool,
+  is_required: Bool,
+  cell: Text,
+) -> Bool {
   if is_blank(cell) { return not is_required }
   if number is some(whole) { return is_between(cell, whole.min, whole.max) }
   listed = choices else return true
-  listed.has(cell)
+  if is_tick_all { is_ticks_of(cell, listed) } else { listed.has(cell) }
 }
 
 pub spec fn matches(rule: Rule, question: WrittenQuestion, cell: Text) -> Bool {
-  whole = question.number else return false
+  whole = question.number else return ticks_any(cell, rule.ticked else [])
   is_between(cell, rule.from else whole.min, rule.to else whole.max)
 }
 
@@ -39,7 +46,7 @@ pub spec fn old_tool_goes(questions: [WrittenQuestion], at: Int, cell: Text) -> 
   require 0 <= at < questions.size
 
   question = questions[at]
-  if not gets_past(question.choices, question.number, question.required, cell) {
+  if not gets_past(question.choices, question.number, question.tick_all, question.required, cell) {
     return questions.size
   }
 
@@ -69,6 +76,7 @@ pub spec fn accepts(check: Test, cell: Text) -> Bool {
     or (check.chose is some(chose) and chose.has(cell))
     or (check.between is some(ranges)
       and any range in ranges { is_between(cell, range.0, range.1) })
+    or (ticks_any(cell, check.ticked else []) and not ticks_any(cell, check.not_ticked else []))
 }
 
 // `earlier` says which of the questions so far were shown.
@@ -99,6 +107,7 @@ pub spec fn new_tool_asks(questions: [NewQuestion], cells: [Text], count: Int) -
       and not gets_past(
         questions[at].choices,
         questions[at].number,
+        questions[at].tick_all == true,
         questions[at].required,
         cells[at],
       )
@@ -129,6 +138,7 @@ pub spec fn read_the_same(written: [WrittenQuestion], new: [NewQuestion]) -> Boo
     new[at].text == question.text
       and new[at].choices == question.choices
       and new[at].number == question.number
+      and (new[at].tick_all == true) == question.tick_all
       and new[at].required == question.required
   }
 }

@@ -116,6 +116,7 @@ pub spec fn cell_for(question: Question, outcome: Int) -> Text {
     :free_text => "x"
     :pick_one => question.choices[outcome]
     :number(scale) => "{scale.bands[outcome].min}"
+    :tick_all(precedence) => precedence[outcome]
   }
 }
 
