@@ -57,31 +57,26 @@ pub spec fn shown(conditions: [Condition], outcomes: [Outcome], count: Int) -> [
 
 // The same answers lead through the same questions in both versions. Each goes in the order of the
 // questionnaire, so their order is the same too.
-pub proof fn both_versions_ask_the_same(flow: Flow, outcomes: [Outcome]) {
-  require fits(flow, outcomes)
-  claim shown(derive(flow), outcomes, flow.targets.size) == flow.trace(outcomes)
+pub proof fn both_versions_ask_the_same(flow: Flow, derived: [Condition], outcomes: [Outcome]) {
+  require fits(flow, outcomes), are_derived(flow, derived)
+  claim shown(derived, outcomes, flow.targets.size) == flow.trace(outcomes)
 
-  shown_follows_path(flow, flow.reachable(), derive(flow), outcomes, flow.targets.size)
+  shown_follows_path(flow, flow.reachable(), derived, outcomes, flow.targets.size)
 }
 
 // The questions whose condition is "never" are exactly the unreachable ones.
-pub proof fn never_means_unreachable(flow: Flow, goal: Size) {
-  require goal < flow.targets.size
-  claim (derive(flow)[goal] is :when([])) == not flow.reachable()[goal]
+pub proof fn never_means_unreachable(flow: Flow, derived: [Condition], goal: Size) {
+  require goal < flow.targets.size, are_derived(flow, derived)
+  claim (derived[goal] is :when([])) == not flow.reachable()[goal]
 
   if flow.reachable()[goal] {
     // Someone is asked it, so its condition holds for them.
     reachable_is_asked(flow, goal)
     outcomes = way_to(flow, flow.reachable(), goal)
-    shown_follows_path(flow, flow.reachable(), derive(flow), outcomes, goal + 1)
+    shown_follows_path(flow, flow.reachable(), derived, outcomes, goal + 1)
   } else {
     unreachable_is_missed(flow, flow.reachable(), goal, 0)
   }
-}
-
-// How many questions and outcomes a reader has to take in.
-fn Condition.length(self) -> Int {
-  @triggers().size + @triggers().chunks_by(trigger => trigger.question).size
 }
 
 type Fate = reached | missed | open
@@ -132,7 +127,12 @@ fn settling(flow: Flow, reachable: [Bool], goal: Size, fates: [Fate], fate: Fate
   triggers
 }
 
-fn condition_for(flow: Flow, reachable: [Bool], goal: Size) -> Condition {
+fn condition_for(
+  flow: Flow,
+  reachable: [Bool],
+  goal: Size,
+  length: fn([Trigger]) -> Int,
+) -> Condition {
   proved require goal < flow.targets.size, reachable.size == flow.targets.size
   claim is_derived(flow, reachable, goal, result)
   claim every trigger in result.triggers() { trigger.question < goal }
@@ -142,17 +142,21 @@ fn condition_for(flow: Flow, reachable: [Bool], goal: Size) -> Condition {
     :reached => :unless([])
     :missed => :when([])
     :open => {
-      when = Condition.when(settling(flow, reachable, goal, fates, :reached))
-      unless = Condition.unless(settling(flow, reachable, goal, fates, :missed))
-      if when.length() <= unless.length() { when } else { unless }
+      when = settling(flow, reachable, goal, fates, :reached)
+      unless = settling(flow, reachable, goal, fates, :missed)
+      if length(when) <= length(unless) { :when(when) } else { :unless(unless) }
     }
   }
 }
 
-// Returns the condition of each question.
-pub fn derive(flow: Flow) -> List<Condition> {
-  claim result.size == flow.targets.size
-  claim every goal, condition in result { is_derived(flow, flow.reachable(), goal, condition) }
+pub spec fn are_derived(flow: Flow, conditions: [Condition]) -> Bool {
+  conditions.size == flow.targets.size
+    and every goal, condition in conditions { is_derived(flow, flow.reachable(), goal, condition) }
+}
+
+// Returns the condition of each question, in the form whose triggers have the smaller `length`.
+pub fn derive(flow: Flow, length: fn([Trigger]) -> Int) -> List<Condition> {
+  claim are_derived(flow, result)
 
   // A condition only mentions earlier questions.
   claim every goal, condition in result {
@@ -164,5 +168,5 @@ pub fn derive(flow: Flow) -> List<Condition> {
   }
 
   reachable = flow.reachable()
-  List.filled_by(flow.size(), goal => condition_for(flow, reachable, goal))
+  List.filled_by(flow.size(), goal => condition_for(flow, reachable, goal, length))
 }

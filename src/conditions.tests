@@ -1,4 +1,6 @@
-fn conditions_of(targets: List<List<Size>>) -> List<Condition> { derive(Flow { targets }) }
+fn conditions_of(targets: List<List<Size>>) -> List<Condition> {
+  derive(Flow { targets }, triggers => triggers.size)
+}
 
 fn on(question: Size, outcome: Size) -> Trigger { Trigger { question, outcome } }
 
@@ -46,7 +48,7 @@ fn is_right(condition: Condition, goal: Size, routes: [Route]) -> Bool {
 
 fn check_against_routes(flow: Flow) {
   routes = routes_from(flow, 0)
-  for goal, condition in derive(flow) {
+  for goal, condition in conditions_of(flow.targets) {
     expect is_right(condition, goal, routes)
     expect condition.triggers().all(trigger => trigger.question < goal)
     expect (condition == :when([])) == routes.all(route => not route.has(goal))

@@ -1,6 +1,6 @@
 // Writes the questionnaire for the new tool.
 import json { Json }
-import ./conditions { Condition, Trigger }
+import ./conditions { Condition, Trigger, are_derived, derive }
 import ./numbers { Range, Scale }
 import ./questionnaire { Question, Questionnaire, are_distinct }
 import ./response { outcome_in }
@@ -70,11 +70,9 @@ fn tests_of_answers(question: Question, outcomes: [Size]) -> List<Test> {
 }
 
 fn tests_about(question: Question, triggers: [Trigger]) -> List<Test> {
-  proved require question.has_distinct_choices()
-  proved require every trigger in triggers { trigger.outcome < question.outcome_count() }
   claim every each in result { each.question == question.id and each.suits(question) }
   claim every cell: Text {
-    if outcome_in(question, cell) is some(outcome) {
+    if question.has_distinct_choices() and outcome_in(question, cell) is some(outcome) {
       is_tested(result, question, cell) == any trigger in triggers { trigger.outcome == outcome }
     }
   }
@@ -106,6 +104,33 @@ fn tests_of(triggers: [Trigger], questions: [Question]) -> List<Test> {
   }
 
   runs.flat_map(run => tests_about(questions[run[0].question], run))
+}
+
+fn Test.length(self) -> Int {
+  1
+    + (@between else []).size
+    + (@ticked else []).size
+    + (@not_ticked else []).size
+    + Int(@skipped == true)
+}
+
+// How many questions and answers a reader has to take in, once the triggers are written as tests.
+fn written_length(triggers: [Trigger], questions: [Question]) -> Int {
+  triggers.chunks_by(trigger => trigger.question).sum(run => {
+    question = questions[run[0].question]
+    match question.kind {
+      :free_text | :pick_one => 1 + run.size
+      :number(_) | :tick_all(_) => tests_about(question, run).sum(each => each.length())
+    }
+  })
+}
+
+// Returns each question's condition, in the form that's shorter to write.
+pub fn shortest_conditions(survey: Questionnaire) -> List<Condition> {
+  claim are_derived(survey.flow, result)
+  claim every at, condition in result { are_about(condition.triggers(), survey.questions[..at]) }
+
+  derive(survey.flow, triggers => written_length(triggers, survey.questions))
 }
 
 fn show_of(condition: Condition, earlier: [Question]) -> Show {

@@ -1,4 +1,3 @@
-import ./conditions
 import ./questionnaire
 
 const pets = `
@@ -16,7 +15,7 @@ const pets = `
 
 fn exported(source: Str = pets) -> json.Doc {
   survey = questionnaire.parse(source)
-  json.parse(to_json(survey, conditions.derive(survey.flow)))
+  json.parse(to_json(survey, shortest_conditions(survey)))
 }
 
 test "a question keeps its words, and loses its jumps" {
@@ -121,4 +120,23 @@ test "ticks are given in words" {
   expect exported(modes).at("questions").item(1).at("show_in_words").text()
     == `when modes is ticked (any of "tram"), or `
       + `modes is ticked (any of "bus" and none of "van", "car") or skipped`
+}
+
+// The condition of the second of two questions, where the first has these fields.
+fn second_in_words(fields: Str) -> Text {
+  source = `{"questions": [{"id": "a", "text": "", ` + fields + `}, {"id": "b", "text": ""}]}`
+  exported(source).at("questions").item(1).at("show_in_words").text()
+}
+
+test "the shorter form is judged as it's written, with its ranges joined" {
+  expect second_in_words(
+    `"number": {"min": 0, "max": 9}, "required": true, "next": "end", "rules": [`
+      + `{"from": 3, "to": 3, "jump": "b"}, {"from": 4, "to": 4, "jump": "b"}, {"from": 5, "to": 5, "jump": "b"}]`
+  ) == "when a is 3 to 5"
+}
+
+test "the ticks that overrule a test count toward its length" {
+  expect second_in_words(
+    `"choices": ["x", "y", "z"], "tick_all": true, "required": true, "rules": [{"ticked": ["x", "y"], "jump": "end"}]`
+  ) == `unless a is ticked (any of "x", "y")`
 }

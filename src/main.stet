@@ -93,32 +93,30 @@ fn convert(questionnaire_source: Str, responses_source: Str) -> Outputs {
 
   survey = questionnaire.parse(questionnaire_source)
   converted = sheet.convert(survey, responses_source)
-  exported = export.to_json(survey, conditions.derive(survey.flow))
+  derived = export.shortest_conditions(survey)
+  exported = export.to_json(survey, derived)
   spec given = questionnaire.decode(questionnaire_source).questions
   prove every saved: NewQuestionnaire {
     every cells: List<Text> {
-      if cells.size == given.size
-          and export.is_export_of(saved, survey, conditions.derive(survey.flow)) {
+      if cells.size == given.size and export.is_export_of(saved, survey, derived) {
         tools.ask_the_same(given, saved.questions, cells)
       }
     }
   } by {
-    tools.both_tools_ask_the_same(given, survey, saved, cells)
+    tools.both_tools_ask_the_same(given, survey, derived, saved, cells)
   }
 
   // Without this step, the claim about earlier questions takes a long search.
   prove every saved: NewQuestionnaire {
-    if export.is_export_of(saved, survey, conditions.derive(survey.flow)) {
-      tools.only_look_back(saved.questions)
-    }
+    if export.is_export_of(saved, survey, derived) { tools.only_look_back(saved.questions) }
   } by {
-    tools.exports_only_look_back(survey, conditions.derive(survey.flow), saved)
+    tools.exports_only_look_back(survey, derived, saved)
   }
 
   prove every at in 0..survey.questions.size {
-    (conditions.derive(survey.flow)[at] is :when([])) == not survey.flow.reachable()[at]
+    (derived[at] is :when([])) == not survey.flow.reachable()[at]
   } by {
-    conditions.never_means_unreachable(survey.flow, at)
+    conditions.never_means_unreachable(survey.flow, derived, at)
   }
 
   Outputs {

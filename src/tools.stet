@@ -1,6 +1,6 @@
 // What each survey tool does with its own file, in terms of ids and answers as people write them.
 // None of this is run. It's what main's claims mean by "asks".
-import ./conditions { Condition, both_versions_ask_the_same, derive, is_met, shown }
+import ./conditions { Condition, are_derived, both_versions_ask_the_same, is_met, shown }
 import ./export { NewQuestion, NewQuestionnaire, Test, is_export_of, is_trigger }
 import ./flow {
   going_on_loses_nothing, leads_to, reachable_is_asked, unreachable_is_never_asked, way_to,

@@ -84,15 +84,16 @@ proof fn new_tool_follows_the_conditions(
 pub proof fn both_tools_ask_the_same(
   written: [WrittenQuestion],
   survey: Questionnaire,
+  derived: [Condition],
   new: NewQuestionnaire,
   cells: [Text],
 ) {
   require is_valid(written), is_read_as(written, survey), cells.size == written.size
-  require is_export_of(new, survey, derive(survey.flow))
+  require are_derived(survey.flow, derived), is_export_of(new, survey, derived)
   claim ask_the_same(written, new.questions, cells)
 
-  new_tool_follows_the_conditions(new, survey, derive(survey.flow), cells, cells.size)
-  both_versions_ask_the_same(survey.flow, outcomes_in(survey, cells))
+  new_tool_follows_the_conditions(new, survey, derived, cells, cells.size)
+  both_versions_ask_the_same(survey.flow, derived, outcomes_in(survey, cells))
   prove every at in 0..cells.size {
     old_tool_asks(written, cells, 0, at) == is_asked(survey, cells, at)
   } by {
