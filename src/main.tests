@@ -162,6 +162,8 @@ fn check_questionnaire(written: Str, sample: Sample, paths: [List<Text>]) {
     expect new.at("id").text() == question.id and new.at("text").text() == question.text
     expect new.at("required").bool() == question.required
     expect new.get("choices").map(list => list.decode<List<Text>>()) == question.choices
+    expect new.get("number").map(range => range.decode<model.Limits>()) == question.number
+    expect new.at("tick_all").opt_bool() == question.tick_all and new.get("rules") is none
     expect model.typed_in(new.at("show_in_words").text()) == new.at("show").json()
     expect (new.at("show").as_text() == "never") == paths.all(path => not path.has(question.id))
   }

@@ -7,10 +7,43 @@ pub data OldQuestion is Json {
   id: Text,
   text: Text,
   choices: List<Text>? = none,
+  number: Limits? = none,
+  tick_all: Bool? = none,
   required: Bool,
   jumps: Map<Text, Text> = Map(),
+  rules: List<OldRule>? = none,
   if_skipped: Text? = none,
   next: Text? = none,
+}
+
+pub data Limits is Json { min: Int, max: Int }
+
+pub data OldRule is Json {
+  from: Int? = none,
+  to: Int? = none,
+  ticked: List<Text>? = none,
+  jump: Text,
+}
+
+// The answers here are all allowed ones.
+fn value_of(answer: Str) -> F64 { answer.to_float() else panic("not a number") }
+
+fn has_any(answer: Str, choices: [Text]) -> Bool {
+  choices.any(choice => ";{answer};".contains(";{choice};"))
+}
+
+fn OldRule.matches(self, answer: Str) -> Bool {
+  if @ticked is some(choices) { return has_any(answer, choices) }
+  if @from is some(low) and value_of(answer) < F64(low) { return false }
+  not (@to is some(high) and value_of(answer) > F64(high))
+}
+
+fn OldQuestion.jump_after(self, answer: Text) -> Text? {
+  for rule in @rules else [] {
+    if rule.matches(answer) { return rule.jump }
+  }
+
+  @jumps.get(answer) else @next
 }
 
 // The ids of the questions that the old tool asks, in order.
@@ -20,7 +53,7 @@ pub fn old_tool_asks(questions: [OldQuestion], cells: [Text]) -> List<Text> {
     if jumping_to is some(id) and id != question.id { continue }
     asked.push(question.id)
     if not cells[at].is_blank() {
-      jumping_to = question.jumps.get(cells[at]) else question.next
+      jumping_to = question.jump_after(cells[at])
     } else if question.required {
       break
     } else {
@@ -31,14 +64,26 @@ pub fn old_tool_asks(questions: [OldQuestion], cells: [Text]) -> List<Text> {
   asked
 }
 
+fn texts_at(check: json.Node, name: Str) -> List<Text> {
+  list = check.get(name) else return []
+  list.decode<List<Text>>()
+}
+
 fn passes(check: json.Node, given: Map<Text, Text>) -> Bool {
   answer = given.get(check.at("question").text()) else return false
   if answer.is_blank() { return check.at("skipped").opt_bool() == true }
   if check.at("answered").opt_bool() == true { return true }
-  check.get("chose") is some(chose) and chose.list(f: choice => choice.text()).has(answer)
+  if check.get("between") is some(ranges) {
+    return ranges.decode<List<(F64, F64)>>().any(((low, high)) => low <= value_of(answer) <= high)
+  }
+
+  texts_at(check, "chose").has(answer)
+    or (has_any(answer, texts_at(check, "ticked"))
+      and not has_any(answer, texts_at(check, "not_ticked")))
 }
 
-fn is_shown(show: json.Node, given: Map<Text, Text>) -> Bool {
+// `given` has the cell of each question that was shown.
+pub fn is_shown(show: json.Node, given: Map<Text, Text>) -> Bool {
   if show.as_text() is some(word) { return word == "always" }
   if show.get("when") is some(checks) {
     return checks.list(f: check => passes(check, given)).has(true)
@@ -88,13 +133,37 @@ fn Words.id(edit self) -> Text {
   json.quote(id)
 }
 
+fn Words.number(edit self) -> Int? {
+  digits = copy @rest[..@rest.skip(0, ascii_set("-0123456789"))]
+  expect @skip(digits)
+  digits.to_int()
+}
+
+// Reads quoted choices with commas between them, and returns them as a JSON list.
+fn Words.choices(edit self) -> Text {
+  var choices = List<Text>()
+  while @quoted() is some(choice) {
+    choices.push(choice)
+    if not @skip(", ") { break }
+  }
+
+  "[{choices.join(",")}]"
+}
+
 fn Words.one_test(edit self) -> Text {
   question = @id()
   expect @skip(" is ")
-  var choices = List<Text>(), flags = ""
+  var choices = List<Text>(), ranges = List<Text>(), flags = ""
   loop {
     if @quoted() is some(choice) {
       choices.push(choice)
+    } else if @number() is some(low) {
+      expect @skip(" to ")
+      ranges.push("[{low},{@number() else panic("a range has two ends")}]")
+    } else if @skip("ticked (any of ") {
+      flags.add(`,"ticked":` + @choices())
+      if @skip(" and none of ") { flags.add(`,"not_ticked":` + @choices()) }
+      expect @skip(")")
     } else if @skip("answered") {
       flags.add(`,"answered":true`)
     } else {
@@ -106,7 +175,8 @@ fn Words.one_test(edit self) -> Text {
   }
 
   chose = if choices.is_empty() { "" } else { ",\"chose\":[{choices.join(",")}]" }
-  `{"question":` + question + chose + flags + "}"
+  between = if ranges.is_empty() { "" } else { ",\"between\":[{ranges.join(",")}]" }
+  `{"question":` + question + chose + between + flags + "}"
 }
 
 // The `show` that these words stand for, as JSON.

@@ -1,6 +1,6 @@
 // Makes up questionnaires, and sheets of responses to them.
 import random { Rng }
-import ./model { OldQuestion, OldSurvey }
+import ./model { Limits, OldQuestion, OldRule, OldSurvey }
 
 // `rows` have a cell for each question, in the questionnaire's order. `header` is the sheet's.
 pub data Sample { survey: OldSurvey, header: List<Text>, rows: List<List<Text>> }
@@ -95,6 +95,8 @@ const awkward_words: List<Text> = [
   "or",
   "is",
   "a is skipped, or b",
+  "1 to 2",
+  `a") or skipped`,
 ]
 
 fn some_words(edit rng: Rng, count: Int) -> List<Text> {
@@ -109,9 +111,46 @@ fn maybe_jump(edit rng: Rng, ids: [Text], at: Size) -> Text? {
   target_id(ids, at, 1 + rng.below(longest))
 }
 
-fn awkward_question(edit rng: Rng, ids: [Text], at: Size) -> OldQuestion {
-  text = some_words(edit rng, 2).join(" ")
-  var question = OldQuestion { id: ids[at], text, required: rng.below(4) == 0 }
+fn any_jump(edit rng: Rng, ids: [Text], at: Size) -> Text {
+  ids.get(at + 1 + rng.below(4)) else "end"
+}
+
+// Has up to 6 numbers, around zero or at either limit.
+fn make_number(edit question: OldQuestion, edit rng: Rng, ids: [Text], at: Size) {
+  low = [-1_000_000_000, -2, 0, 999_999_995][rng.below(4)]
+  high = low + rng.below(6)
+  question.number = Limits { min: low, max: high }
+  count = rng.below(5)
+  question.rules = List.filled_by(count, _ => {
+    from = low + rng.below(high - low + 1)
+    var rule = OldRule {
+      from,
+      to: from + rng.below(high - from + 1),
+      jump: any_jump(edit rng, ids, at),
+    }
+
+    if rng.below(5) == 0 { rule.from = none }
+    if rng.below(5) == 0 { rule.to = none }
+    rule
+  })
+}
+
+// Has up to 4 choices.
+fn make_tick_all(edit question: OldQuestion, edit rng: Rng, ids: [Text], at: Size) {
+  choice_count = 1 + rng.below(4)
+  var choices = some_words(edit rng, choice_count)
+  question.choices = choices
+  question.tick_all = true
+  count = rng.below(5)
+  question.rules = List.filled_by(count, _ => {
+    rng.shuffle(edit choices)
+    ticked = copy choices.first_items(1 + rng.below(2))
+    OldRule { ticked, jump: any_jump(edit rng, ids, at) }
+  })
+}
+
+// Has up to 5 choices, or none for free text.
+fn make_plain(edit question: OldQuestion, edit rng: Rng, ids: [Text], at: Size) {
   choice_count = rng.below(6)
   choices = some_words(edit rng, choice_count)
   for choice in choices.reversed() {
@@ -119,14 +158,51 @@ fn awkward_question(edit rng: Rng, ids: [Text], at: Size) -> OldQuestion {
   }
 
   if not choices.is_empty() { question.choices = choices }
+}
+
+fn awkward_question(edit rng: Rng, ids: [Text], at: Size) -> OldQuestion {
+  text = some_words(edit rng, 2).join(" ")
+  var question = OldQuestion { id: ids[at], text, required: rng.below(4) == 0 }
+  match rng.below(4) {
+    0 => make_number(edit question, edit rng, ids, at)
+    1 => make_tick_all(edit question, edit rng, ids, at)
+    else => make_plain(edit question, edit rng, ids, at)
+  }
+
   if not question.required { question.if_skipped = maybe_jump(edit rng, ids, at) }
   question.next = maybe_jump(edit rng, ids, at)
   question
 }
 
-// Two kinds of blank, and each choice or some free text.
+fn any_spelling(edit rng: Rng, number: Int) -> Text {
+  sign = if number < 0 or (number == 0 and rng.below(2) == 0) { "-" } else { "" }
+  "{sign}{"0".repeat(rng.below(3))}{number.abs()}{["", ".0", ".000"][rng.below(3)]}"
+}
+
+fn in_any_order(edit rng: Rng, take ticks: List<Text>) -> Text {
+  rng.shuffle(edit ticks)
+  ticks.join(";")
+}
+
+// Each number, each set of ticks, each choice or some free text.
+fn possible_answers(edit rng: Rng, question: OldQuestion) -> List<Text> {
+  if question.number is some(limits) {
+    return List.filled_by(
+      limits.max - limits.min + 1,
+      at => any_spelling(edit rng, limits.min + at),
+    )
+  }
+
+  choices = question.choices else return some_words(edit rng, 2)
+  if question.tick_all is none { return choices }
+  var sets: List<List<Text>> = [[]]
+  for choice in choices { sets = sets + sets.map(set => set + [choice]) }
+  sets[1..].map(set => in_any_order(edit rng, set))
+}
+
+// Two kinds of blank, and each answer.
 fn possible_cells(edit rng: Rng, question: OldQuestion) -> List<Text> {
-  [Text(""), " "] + (question.choices else some_words(edit rng, 2))
+  [Text(""), " "] + possible_answers(edit rng, question)
 }
 
 fn any_row(edit rng: Rng, questions: [OldQuestion]) -> List<Text> {
@@ -159,7 +235,7 @@ fn covering_rows(edit rng: Rng, questions: [OldQuestion]) -> List<List<Text>> {
   rows
 }
 
-// Has up to 12 questions of up to 5 choices. Their columns are shuffled among up to 3 others.
+// Has up to 12 questions of every kind. Their columns are shuffled among up to 3 others.
 pub fn awkward(seed: u64) -> Sample {
   var rng = random.new(seed)
   size = rng.below(13)
