@@ -1,4 +1,6 @@
+import ./model
 import ./questionnaire
+import ./samples
 
 const pets = `
   {"title": "Pets", "questions": [
@@ -139,4 +141,58 @@ test "the ticks that overrule a test count toward its length" {
   expect second_in_words(
     `"choices": ["x", "y", "z"], "tick_all": true, "required": true, "rules": [{"ticked": ["x", "y"], "jump": "end"}]`
   ) == `unless a is ticked (any of "x", "y")`
+}
+
+fn with_one_dropped<T: Copy>(items: [T]) -> List<List<T>> {
+  List.filled_by(items.size, at => items[..at] + items[at + 1..])
+}
+
+// The test with one range, choice or flag left out, in every way.
+fn Test.shortened(self) -> List<Test> {
+  var found = with_one_dropped(@chose else []).map(chose => Test { ..self, chose })
+    + with_one_dropped(@between else []).map(between => Test { ..self, between })
+    + with_one_dropped(@ticked else []).map(ticked => Test { ..self, ticked })
+    + with_one_dropped(@not_ticked else []).map(not_ticked => Test { ..self, not_ticked })
+  if @answered is not none { found.push(Test { ..self, answered: none }) }
+  if @skipped is not none { found.push(Test { ..self, skipped: none }) }
+  found
+}
+
+fn Test.check_layout(self, choices: [Text]) {
+  for list in [@ticked, @not_ticked] {
+    if list is some(named) {
+      expect named.size > 0 and named == choices.filter(choice => named.has(choice))
+    }
+  }
+
+  ranges = @between else return
+  expect ranges.size > 0 and ranges.all(((low, high)) => low <= high)
+  for at in 1..ranges.size { expect ranges[at - 1].1 + 1 < ranges[at].0 }
+}
+
+fn is_right(show: Show, id: Text, ways: [Map<Text, Text>]) -> Bool {
+  written = json.parse(json.encode(show))
+  ways.all(way => model.is_shown(written.root(), way) == way.has(id))
+}
+
+test "what's written is right for every way through, and has nothing to spare" (seed: u64) {
+  (survey, ways) = samples.with_every_way(seed)
+  questions = exported(json.encode(survey)).root().decode<NewQuestionnaire>().questions
+  for question in questions {
+    expect is_right(question.show, question.id, ways)
+    expect (question.show is :always) == ways.all(way => way.has(question.id))
+    expect (question.show is :for_nobody) == ways.all(way => not way.has(question.id))
+
+    (:when(tests) | :unless(tests)) = question.show else continue
+    var shorter = with_one_dropped(tests)
+    for at, each in tests {
+      each.check_layout(questions.first_where(other => other.id == each.question)?.choices else [])
+      shorter.append(each.shortened().map(short => tests[..at] + [short] + tests[at + 1..]))
+    }
+
+    for fewer in shorter {
+      show: Show = if question.show is :when(_) { :when(fewer) } else { :unless(fewer) }
+      expect not is_right(show, question.id, ways)
+    }
+  }
 }

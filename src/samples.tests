@@ -251,3 +251,47 @@ pub fn awkward(seed: u64) -> Sample {
     header,
   }
 }
+
+// Every way to finish the survey from `at` on, as the cell of each question that's asked.
+fn ways_through(
+  edit rng: Rng,
+  questions: [OldQuestion],
+  row: [Text],
+  at: Size,
+) -> List<Map<Text, Text>> {
+  asked = model.old_tool_asks(questions, row)
+  next = questions[at..].find_where(question => asked.has(question.id)) else return [Map()]
+  question = questions[at + next]
+  var cells = possible_answers(edit rng, question)
+  if not question.required { cells.push("") }
+
+  var ways = List<Map<Text, Text>>(), changed = copy row
+  for cell in cells {
+    changed[at + next] = cell
+    var rest = ways_through(edit rng, questions, changed, at + next + 1)
+    for edit way in rest { way[question.id] = cell }
+    ways.append(rest)
+  }
+
+  ways
+}
+
+// Three questions of any kind and two with one answer each, and every way to finish them.
+pub fn with_every_way(seed: u64) -> (OldSurvey, List<Map<Text, Text>>) {
+  var rng = random.new(seed)
+  ids = List.filled_by(5, at => "q{at}")
+  questions = List.filled_by(5, at => if at < 3 {
+    awkward_question(edit rng, ids, at)
+  } else {
+    OldQuestion {
+      id: ids[at],
+      text: "?",
+      choices: ["a"],
+      required: true,
+      next: maybe_jump(edit rng, ids, at),
+    }
+  })
+
+  ways = ways_through(edit rng, questions, List.filled(5, Text("")), 0)
+  (OldSurvey { title: none, questions }, ways)
+}
