@@ -238,3 +238,240 @@ test "all three outputs agree with a model of both tools" (questions: [SmallQues
 test "they agree with it on longer surveys, shuffled columns and awkward text" (seed: u64) {
   check_against_model(samples.awkward(seed))
 }
+
+fn expect_report(questions: Str, responses: Str, report: Str) {
+  with_example(() => {
+    write_file("q.json", questions)
+    write_file("r.csv", responses)
+    expect run_command(command) == CommandResult { stdout: report }
+  })
+}
+
+const retirement = `
+  {"questions": [
+    {"id": "years_old", "text": "How old are you?", "number": {"min": 0, "max": 120},
+     "rules": [{"to": 17, "jump": "end"}, {"from": 65, "jump": "pension"},
+     {"from": 60, "to": 70, "jump": "plans"}], "if_skipped": "end"},
+    {"id": "job", "text": "What's your job?", "next": "end"},
+    {"id": "plans", "text": "When will you retire?", "next": "end"},
+    {"id": "pension", "text": "Which pension?"}
+  ]}
+  `
+
+test "the first rule that matches a number decides, however it's spelled" with scenarios {
+  responses = """
+    id,years_old,job,plans,pension
+    a,17,cook,,
+    b,018,cook,,
+    c,59.0,cook,soon,
+    d,60,cook,soon,
+    e,64,,soon,state
+    f,65,,soon,state
+    g,120,,,state
+    h,,cook,,
+
+    """
+  report = """
+    Converted 4 questions and 8 responses.
+    Other columns, copied unchanged: "id"
+
+    Unreachable questions: none
+
+    Stranded answers: 6
+      row 2, respondent "a", question "job": "cook"
+      row 4, respondent "c", question "plans": "soon"
+      row 5, respondent "d", question "job": "cook"
+      row 6, respondent "e", question "pension": "state"
+      row 7, respondent "f", question "plans": "soon"
+      row 9, respondent "h", question "job": "cook"
+
+    """
+  expect_report(retirement, responses, report)
+}
+
+const travel = `
+  {"questions": [
+    {"id": "modes", "text": "How do you travel?", "choices": ["bus", "car", "van", "bike"],
+     "tick_all": true, "rules": [{"ticked": ["car", "van"], "jump": "parking"},
+     {"ticked": ["bus"], "jump": "fare"}], "if_skipped": "end"},
+    {"id": "lanes", "text": "Are the lanes safe?", "next": "end"},
+    {"id": "fare", "text": "What's the fare?", "next": "end"},
+    {"id": "parking", "text": "Is parking free?"}
+  ]}
+  `
+
+test "the first rule that matches a tick decides, however they're ordered" with scenarios {
+  responses = """
+    id,modes,lanes,fare,parking
+    a,bus;car,,2,no
+    b,van;bus,,2,no
+    c,bike;bus,yes,2,
+    d,bike,yes,,no
+    e,,yes,,
+
+    """
+  report = """
+    Converted 4 questions and 5 responses.
+    Other columns, copied unchanged: "id"
+
+    Unreachable questions: none
+
+    Stranded answers: 5
+      row 2, respondent "a", question "fare": "2"
+      row 3, respondent "b", question "fare": "2"
+      row 4, respondent "c", question "lanes": "yes"
+      row 5, respondent "d", question "parking": "no"
+      row 6, respondent "e", question "lanes": "yes"
+
+    """
+  expect_report(travel, responses, report)
+}
+
+const balance = `
+  {"questions": [
+    {"id": "balance", "text": "Your balance?", "number": {"min": -1000000000, "max": 1000000000},
+     "required": true, "rules": [{"to": -1, "jump": "debt"}, {"from": 1, "jump": "savings"},
+     {"from": -5, "to": 5, "jump": "zero"}, {"from": 0, "to": 0, "jump": "covered"}]},
+    {"id": "left", "text": "Left over?", "next": "end"},
+    {"id": "covered", "text": "Covered?", "next": "end"},
+    {"id": "zero", "text": "Why nothing?", "next": "end"},
+    {"id": "debt", "text": "Who to?", "next": "end"},
+    {"id": "savings", "text": "Where?"}
+  ]}
+  `
+
+test "a covered rule, and a next that no number is left for, lead nowhere" with scenarios {
+  responses = """
+    id,balance,left,covered,zero,debt,savings
+    a,-1000000000,,,,bank,
+    b,0,,x,spent,,
+    c,5,,,spent,,bank
+
+    """
+  report = """
+    Converted 6 questions and 3 responses.
+    Other columns, copied unchanged: "id"
+
+    Unreachable questions: 2
+      "left": "Left over?"
+      "covered": "Covered?"
+
+    Stranded answers: 2
+      row 3, respondent "b", question "covered": "x"
+      row 4, respondent "c", question "zero": "spent"
+
+    """
+  expect_report(balance, responses, report)
+}
+
+const pets = `
+  {"questions": [
+    {"id": "pets", "text": "Which pets?", "choices": ["cat", "dog"], "tick_all": true,
+     "rules": [{"ticked": ["cat"], "jump": "cats"}, {"ticked": ["dog"], "jump": "dogs"},
+     {"ticked": ["dog", "cat"], "jump": "both"}], "if_skipped": "end"},
+    {"id": "others", "text": "Which others?", "next": "end"},
+    {"id": "both", "text": "Do they get on?", "next": "end"},
+    {"id": "cats", "text": "How many cats?", "next": "end"},
+    {"id": "dogs", "text": "How many dogs?"}
+  ]}
+  `
+
+test "a covered rule, and a next that no ticks are left for, lead nowhere" with scenarios {
+  responses = """
+    id,pets,others,both,cats,dogs
+    a,dog;cat,,yes,1,
+    b,dog,,,,2
+
+    """
+  report = """
+    Converted 5 questions and 2 responses.
+    Other columns, copied unchanged: "id"
+
+    Unreachable questions: 2
+      "others": "Which others?"
+      "both": "Do they get on?"
+
+    Stranded answers: 1
+      row 2, respondent "a", question "both": "yes"
+
+    """
+  expect_report(pets, responses, report)
+}
+
+const hours = `
+  {"questions": [
+    {"id": "works", "text": "Do you work?", "choices": ["yes", "no"], "jumps": {"no": "end"}},
+    {"id": "hours", "text": "Hours?", "number": {"min": 1, "max": 99}, "required": true},
+    {"id": "days", "text": "Which days?", "choices": ["mon", "tue"], "tick_all": true}
+  ]}
+  `
+
+test "a number or ticks that aren't allowed are just stranded off the path" with scenarios {
+  responses = """
+    id,works,hours,days
+    a,no,lots,mon;mon;sun
+    b,yes,,tue;mon
+    c,yes,40,tue;mon
+
+    """
+  report = """
+    Converted 3 questions and 3 responses.
+    Other columns, copied unchanged: "id"
+
+    Unreachable questions: none
+
+    Stranded answers: 3
+      row 2, respondent "a", question "hours": "lots"
+      row 2, respondent "a", question "days": "mon;mon;sun"
+      row 3, respondent "b", question "days": "tue;mon"
+
+    """
+  expect_report(hours, responses, report)
+}
+
+test "each row with a number that isn't allowed on its path is named" with scenarios {
+  with_example(() => {
+    write_file("q.json", retirement)
+    write_file("r.csv", "id,years_old,job,plans,pension\na,30,cook,,\nb,17.5,,,\nc,121,,,\n")
+    reason = `isn't a whole number from 0 to 120 for the question "years_old"`
+    expect_refusal(
+      command,
+      1,
+      "r.csv: row 3: \"17.5\" {reason}\nsurvey-jumps: r.csv: row 4: \"121\" {reason}",
+    )
+  })
+}
+
+test "a choice that's ticked twice is refused on the path" with scenarios {
+  with_example(() => {
+    write_file("q.json", travel)
+    write_file("r.csv", "id,modes,lanes,fare,parking\na,car;bus;car,,,no\n")
+    expect_refusal(
+      command,
+      1,
+      `r.csv: row 2: "car;bus;car" isn't one or more different choices, joined by ";", `
+        + `of the question "modes"`,
+    )
+  })
+}
+
+test "a rule that goes beyond its question's range is refused" with scenarios {
+  with_example(() => {
+    write_file("q.json", retirement.replace(`"from": 65,`, `"from": 65, "to": 121,`))
+    write_file("r.csv", "id,years_old,job,plans,pension\n")
+    expect_refusal(
+      command,
+      1,
+      `q.json: question "years_old": the ends of rule 2 have to be in order, and within 0 to 120`,
+    )
+  })
+}
+
+test "damaged numbers, ticks and rules cause no panic" (position: u16, new_byte: u8?) {
+  (questions, responses) = each(
+    (balance, "id,balance,left,covered,zero,debt,savings\na,-1000000000.0,,,,bank,\n"),
+    (travel, "id,modes,lanes,fare,parking\na,bus;car;bike,,2,no\n"),
+  )
+  _ = convert(damaged(questions, position, new_byte), responses) catch _ {}
+  _ = convert(questions, damaged(responses, position, new_byte)) catch _ {}
+}
