@@ -1,12 +1,13 @@
 // Writes the questionnaire for the new tool.
 import json { Json }
 import ./conditions { Condition, Trigger, are_derived, derive }
-import ./numbers { Range, Scale }
+import ./numbers { Range, Scale, is_between }
 import ./questionnaire { Question, Questionnaire, are_distinct }
-import ./response { outcome_in }
+import ./response { is_blank, outcome_in }
+import ./ticks { is_ticked, ticks_any }
 import ./tools { accepts }
 
-part export_spec
+part export_proof, export_spec
 
 pub data NewQuestionnaire is Json { title: Text?, questions: List<NewQuestion> }
 
@@ -37,12 +38,38 @@ pub data Test is Json {
 }
 
 fn ranges_of(scale: Scale, outcomes: [Size]) -> List<(Int, Int)> {
+  claim if every outcome in outcomes { outcome < scale.bands.size } {
+    every at, band in scale.bands {
+      every number: Int {
+        if band.has(number) {
+          (any range in result { range.0 <= number <= range.1 })
+            == any outcome in outcomes { outcome == at }
+        }
+      }
+    }
+  }
+
   numbers.runs(outcomes).map(run => (scale.bands[run.min].min, scale.bands[run.max].max))
 }
 
 // Passes if one of a run of outcomes is ticked, unless a choice that comes before them in
 // `precedence` is ticked too, and isn't one of the `wanted` ones.
 fn test_of_run(question: Question, precedence: [Text], wanted: Set<Text>, run: Range) -> Test {
+  claim result.question == question.id
+    and result.chose is none
+    and result.answered is none
+    and result.between is none
+    and result.skipped is none
+  claim if ticks.are_the_same(precedence, question.choices) {
+    every cell: Text {
+      ticks_any(cell, result.ticked else [])
+          == (any at in run.min..run.max + 1 { is_ticked(cell, precedence[at]) })
+        and ticks_any(cell, result.not_ticked else []) == any at in 0..run.min {
+          is_ticked(cell, precedence[at]) and not wanted.has(precedence[at])
+        }
+    }
+  }
+
   inside = Set.of(precedence[run.min..run.max + 1])
   ahead = Set.of(precedence[..run.min])
   overruling = question.choices.filter(choice => ahead.has(choice) and not wanted.has(choice))
@@ -53,13 +80,44 @@ fn test_of_run(question: Question, precedence: [Text], wanted: Set<Text>, run: R
   }
 }
 
-fn tests_of_ticks(question: Question, precedence: [Text], outcomes: [Size]) -> List<Test> {
+fn tests_of_ticks(question: Question, precedence: List<Text>, outcomes: [Size]) -> List<Test> {
+  proved require question.kind == :tick_all(precedence)
+  claim are_tests_of_answers(result, question, outcomes)
+
   wanted = Set.of(outcomes.map(outcome => precedence[outcome]))
-  numbers.runs(outcomes).map(run => test_of_run(question, precedence, wanted, run))
+  runs = numbers.runs(outcomes)
+  tests = runs.map(run => test_of_run(question, precedence, wanted, run))
+  prove if question.is_consistent() {
+    every at, choice in precedence { wanted.has(choice) == outcomes.has(at) }
+  }
+
+  prove every run in runs {
+    every at in run.min..run.max + 1 { run.has(at) and outcomes.has(at) }
+  }
+
+  prove every outcome in outcomes {
+    any run in runs { run.has(outcome) }
+  }
+
+  // A run's test passes if the foremost tick is in the run, and only if it's a wanted one.
+  prove every cell: Text {
+    if question.is_consistent()
+        and not is_blank(cell)
+        and outcome_in(question, cell) is some(outcome) {
+      every at, run in runs {
+        (not run.has(outcome) or accepts(tests[at], cell))
+          and (not accepts(tests[at], cell) or outcomes.has(outcome))
+      }
+    }
+  }
+
+  tests
 }
 
 // Takes one or more outcomes, none of which is the skip.
 fn tests_of_answers(question: Question, outcomes: [Size]) -> List<Test> {
+  claim are_tests_of_answers(result, question, outcomes)
+
   named = Test { question: question.id }
   match question.kind {
     :free_text => [Test { ..named, answered: true }]
@@ -72,7 +130,7 @@ fn tests_of_answers(question: Question, outcomes: [Size]) -> List<Test> {
 fn tests_about(question: Question, triggers: [Trigger]) -> List<Test> {
   claim every each in result { each.question == question.id and each.suits(question) }
   claim every cell: Text {
-    if question.has_distinct_choices() and outcome_in(question, cell) is some(outcome) {
+    if can_test(question, triggers) and outcome_in(question, cell) is some(outcome) {
       is_tested(result, question, cell) == any trigger in triggers { trigger.outcome == outcome }
     }
   }
@@ -103,7 +161,29 @@ fn tests_of(triggers: [Trigger], questions: [Question]) -> List<Test> {
     any run in runs { run.has(trigger) }
   }
 
-  runs.flat_map(run => tests_about(questions[run[0].question], run))
+  var tests = List<Test>()
+  spec var done: [Trigger] = []
+  for at, run in runs {
+    invariant are_tests_for(tests, done, questions)
+    invariant every trigger in done { triggers.has(trigger) }
+    invariant every earlier in runs[..at] {
+      every trigger in earlier { done.has(trigger) }
+    }
+
+    more = tests_about(questions[run[0].question], run)
+    proof tests_of_one_question(more, run, questions, run[0].question)
+    proof tests_add_up(tests, done, more, run, questions)
+    tests.append(more)
+    spec done = done + run
+  }
+
+  prove every at in 0..questions.size {
+    every outcome: Int {
+      is_trigger(done, at, outcome) == is_trigger(triggers, at, outcome)
+    }
+  }
+
+  tests
 }
 
 fn Test.length(self) -> Int {

@@ -9,6 +9,27 @@ pub spec fn Test.suits(self, question: Question) -> Bool {
     and (@ticked is none and @not_ticked is none or question.kind is :tick_all(_))
 }
 
+spec fn can_test(question: Question, triggers: [Trigger]) -> Bool {
+  question.is_consistent()
+    and every trigger in triggers { trigger.outcome < question.outcome_count() }
+}
+
+// Whether the tests pass for just the answers that have these outcomes, and never for a skip.
+spec fn are_tests_of_answers(tests: [Test], question: Question, outcomes: [Size]) -> Bool {
+  (every each in tests {
+    each.question == question.id and each.suits(question) and each.skipped is none
+  })
+    and if question.is_consistent()
+        and outcomes.size > 0
+        and (every outcome in outcomes { outcome < question.skip_outcome() }) {
+          every cell: Text {
+            if not is_blank(cell) and outcome_in(question, cell) is some(outcome) {
+              (any each in tests { accepts(each, cell) }) == outcomes.has(outcome)
+            }
+          }
+        }
+}
+
 // Whether each trigger is an outcome of one of these questions.
 pub spec fn are_about(triggers: [Trigger], questions: [Question]) -> Bool {
   every trigger in triggers {

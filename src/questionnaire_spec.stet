@@ -69,17 +69,23 @@ pub spec fn is_read_as(questions: [WrittenQuestion], survey: Questionnaire) -> B
   }
 }
 
-pub spec fn Question.has_distinct_choices(self) -> Bool {
-  every at, choice in @choices {
-    every earlier in 0..at { @choices[earlier] != choice }
+// Whether its choices suit its kind, and each stands for one outcome.
+pub spec fn Question.is_consistent(self) -> Bool {
+  ticks.are_different(@choices) and match @kind {
+    :free_text | :number(_) => @choices.size == 0
+    :pick_one => @choices.size > 0
+    :tick_all(precedence) => {
+      @choices.size > 0
+        and ticks.are_different(precedence)
+        and ticks.are_the_same(precedence, @choices)
+    }
   }
 }
 
 // Whether an id stands for one question, and each of its choices for one outcome.
 pub spec fn are_distinct(questions: [Question]) -> Bool {
   every at, question in questions {
-    question.has_distinct_choices()
-      and every earlier in 0..at { questions[earlier].id != question.id }
+    question.is_consistent() and every earlier in 0..at { questions[earlier].id != question.id }
   }
 }
 

@@ -20,13 +20,25 @@ pub spec fn is_ticks_of(cell: [u8], choices: [Text]) -> Bool {
   }
 }
 
+pub spec fn are_different(choices: [Text]) -> Bool {
+  every at, choice in choices {
+    every earlier in 0..at { choices[earlier] != choice }
+  }
+}
+
+pub spec fn are_the_same(first: [Text], second: [Text]) -> Bool {
+  (every choice in first { second.has(choice) }) and every choice in second { first.has(choice) }
+}
+
 // Each rule is the choices that it names.
 pub spec fn is_precedence(precedence: [Text], choices: [Text], rules: [List<Text>]) -> Bool {
-  is_permutation(precedence, choices) and every at, choice in precedence {
-    every earlier in 0..at {
-      first_rule(rules, precedence[earlier]) <= first_rule(rules, choice)
+  are_the_same(precedence, choices)
+    and (not are_different(choices) or are_different(precedence))
+    and every at, choice in precedence {
+      every earlier in 0..at {
+        first_rule(rules, precedence[earlier]) <= first_rule(rules, choice)
+      }
     }
-  }
 }
 
 // A choice that no rule names comes after all the others.
@@ -51,7 +63,20 @@ pub fn foremost(precedence: [Text], cell: Str) -> Size? {
 
   ticks = cell.split(';').list()
   var positions = List<Size>()
-  for tick in ticks {
+  for at, tick in ticks {
+    invariant positions.size == at
+    invariant every done, position in positions {
+      position < precedence.size and precedence[position] == ticks[done]
+    }
+
+    invariant every done, position in positions {
+      every earlier in 0..position { precedence[earlier] != ticks[done] }
+    }
+
+    invariant every done in 0..at {
+      every earlier in 0..done { ticks[earlier] != ticks[done] }
+    }
+
     position = try precedence.find_where(choice => choice == tick)
     if positions.has(position) { return none }
     positions.push(position)

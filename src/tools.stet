@@ -3,14 +3,14 @@
 import ./conditions { Condition, are_derived, both_versions_ask_the_same, is_met, shown }
 import ./export { NewQuestion, NewQuestionnaire, Test, is_export_of, is_trigger }
 import ./flow {
-  going_on_loses_nothing, leads_to, reachable_is_asked, unreachable_is_never_asked, way_to,
+  going_on_loses_nothing, leads_to, next, reachable_is_asked, unreachable_is_never_asked, way_to,
 }
-import ./numbers { Range, is_between }
+import ./numbers { Range, Scale, is_between }
 import ./questionnaire {
   Question, Questionnaire, Rule, WrittenQuestion, are_distinct, is_read_as, is_valid,
 }
 import ./response { is_asked, is_blank, outcome_in, outcomes_in }
-import ./ticks { is_ticks_of, ticks_any }
+import ./ticks { is_ticked, is_ticks_of, ticks_any }
 
 part tools_proof
 
@@ -95,6 +95,10 @@ pub spec fn any_passes(
   }
 }
 
+pub spec fn new_tool_lets_past(question: NewQuestion, cell: Text) -> Bool {
+  gets_past(question.choices, question.number, question.tick_all == true, question.required, cell)
+}
+
 // Which of the first `count` questions the new tool asks.
 pub spec fn new_tool_asks(questions: [NewQuestion], cells: [Text], count: Int) -> [Bool] {
   require 0 <= count <= questions.size, cells.size == questions.size
@@ -103,14 +107,7 @@ pub spec fn new_tool_asks(questions: [NewQuestion], cells: [Text], count: Int) -
   if count == 0 { return [] }
   earlier = new_tool_asks(questions, cells, count - 1)
   has_stopped = any at, was_shown in earlier {
-    was_shown
-      and not gets_past(
-        questions[at].choices,
-        questions[at].number,
-        questions[at].tick_all == true,
-        questions[at].required,
-        cells[at],
-      )
+    was_shown and not new_tool_lets_past(questions[at], cells[at])
   }
 
   is_shown = match questions[count - 1].show {
