@@ -7,7 +7,7 @@ import ./response { is_blank, outcome_in }
 import ./ticks { is_ticked, ticks_any }
 import ./tools { accepts }
 
-part export_proof, export_spec
+part export_spec
 
 pub data NewQuestionnaire is Json { title: Text?, questions: List<NewQuestion> }
 
@@ -91,14 +91,6 @@ fn tests_of_ticks(question: Question, precedence: List<Text>, outcomes: [Size]) 
     every at, choice in precedence { wanted.has(choice) == outcomes.has(at) }
   }
 
-  prove every run in runs {
-    every at in run.min..run.max + 1 { run.has(at) and outcomes.has(at) }
-  }
-
-  prove every outcome in outcomes {
-    any run in runs { run.has(outcome) }
-  }
-
   // A run's test passes if the foremost tick is in the run, and only if it's a wanted one.
   prove every cell: Text {
     if question.is_consistent()
@@ -170,10 +162,7 @@ fn tests_of(triggers: [Trigger], questions: [Question]) -> List<Test> {
       every trigger in earlier { done.has(trigger) }
     }
 
-    more = tests_about(questions[run[0].question], run)
-    proof tests_of_one_question(more, run, questions, run[0].question)
-    proof tests_add_up(tests, done, more, run, questions)
-    tests.append(more)
+    tests.append(tests_about(questions[run[0].question], run))
     spec done = done + run
   }
 

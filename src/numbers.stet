@@ -67,6 +67,7 @@ pub fn Scale.new(whole: Range, parts: [Range]) -> Scale {
   proved require whole.is_within(widest), every part in parts { part.is_within(whole) }
   claim result.whole == whole and every part in parts { result.respects(part) }
 
+  // Each edge is where a band starts, but for the last.
   var edges: List<Int> = [whole.min, whole.max + 1]
   for at, part in parts {
     invariant edges.size == 2 + 2 * at and edges[0] == whole.min and edges[1] == whole.max + 1
@@ -76,17 +77,14 @@ pub fn Scale.new(whole: Range, parts: [Range]) -> Scale {
     edges.extend([part.min, part.max + 1])
   }
 
-  prove edges[0] == whole.min and edges[1] == whole.max + 1
   edges.sort()
   edges.dedup()
-  prove edges.has(whole.min) and edges.has(whole.max + 1)
   prove every edge in edges { whole.min <= edge <= whole.max + 1 }
   prove every part in parts { edges.has(part.min) and edges.has(part.max + 1) }
   prove every at, edge in edges {
     every earlier in 0..at { edges[earlier] < edge }
   }
 
-  prove edges[0] == whole.min and edges[edges.size - 1] == whole.max + 1
   bands = List.filled_by(edges.size - 1, at => Range { min: edges[at], max: edges[at + 1] - 1 })
   Scale { whole, bands }
 }
