@@ -45,6 +45,32 @@ expect_line printed 'Converted 5,000 questions and 100 responses.'
 expect_line wide/questionnaire.json '      "show_in_words": "when g1249 is \"n\""'
 [ "$(grep -c '"question":' wide/questionnaire.json)" = 3749 ]
 
+# The widest range and 60 choices with a rule each are converted without trying every answer. The
+# rules go in the opposite order to the choices, and lead to two questions in turn.
+awk 'BEGIN {
+  printf "{\"questions\": [{\"id\": \"n\", \"text\": \"?\", \"required\": true, " > "many.json"
+  printf "\"number\": {\"min\": -1000000000, \"max\": 1000000000}, " > "many.json"
+  print "\"rules\": [{\"to\": -1, \"jump\": \"end\"}]}," > "many.json"
+  for (c = 0; c < 60; c++) {
+    choices = choices (c ? ", " : "") "\"c" c "\""
+    rules = "{\"ticked\": [\"c" c "\"], \"jump\": \"" (c % 2 ? "odd" : "even") "\"}" (c ? ", " : "") rules
+    ticks = ticks (c ? ";" : "") "c" c
+  }
+  printf "{\"id\": \"t\", \"text\": \"?\", \"required\": true, \"tick_all\": true, " > "many.json"
+  print "\"choices\": [" choices "], \"rules\": [" rules "]}," > "many.json"
+  print "{\"id\": \"left\", \"text\": \"?\"}, {\"id\": \"odd\", \"text\": \"?\", \"next\": \"end\"}," > "many.json"
+  print "{\"id\": \"even\", \"text\": \"?\"}]}" > "many.json"
+  print "id,n,t,left,odd,even" > "many.csv"
+  for (p = 0; p < 1000; p++) print "p" p ",1000000000.0," ticks ",,kept,stale" > "many.csv"
+}'
+started=$(date +%s)
+"$PROGRAM" many.json many.csv --out many > printed
+[ $(($(date +%s) - started)) -le 5 ]
+expect_line printed 'Unreachable questions: 1'
+expect_line printed 'Stranded answers: 1,000'
+expect_line many/questionnaire.json '      "show_in_words": "when n is 0 to 1000000000"'
+[ "$(grep -c ',1000000000.0,answered,c0;.*;c59,answered,,not_asked,kept,answered,,not_asked$' many/responses.csv)" = 1000 ]
+
 # A second run leaves the first one's files alone.
 code=0
 "$PROGRAM" q.json r.csv --out tall 2> err || code=$?
