@@ -29,14 +29,29 @@ The questionnaire is JSON, with an optional `title` and a list of `questions`, a
 | A question's field | Meaning |
 |-|-|
 | `id`, `text` | Its name and its wording. The other fields are optional. |
-| `choices` | The answers to pick one from. Without it, the answer is free text. |
+| `choices` | The answers to pick one from. Without it or `number`, the answer is free text. |
+| `tick_all` | If true, any of the `choices` can be ticked. None of them may contain `;`. |
+| `number` | It takes a whole number in a range, as in `{"min": 0, "max": 120}`, and has no `choices`. Both ends are needed, and are at most 1,000,000,000 from zero. |
 | `required` | If true, nobody can go on without answering. |
 | `jumps` | Where to go after particular choices, as in `{"no": "comments"}`. |
+| `rules` | In place of `jumps`, for a number or tick-all question only. See below. |
 | `if_skipped` | Where to go if it's left blank. |
 | `next` | Where to go otherwise. Without it, that's the following question. |
 
+| A rule | It matches |
+|-|-|
+| `{"from": 0, "to": 17, "jump": "end"}` | those numbers, ends included. They have to be in order and in the question's range, and a missing end is the question's own. |
+| `{"ticked": ["car", "van"], "jump": "parking"}` | when any of those is ticked. It names one or more of the choices, each once. |
+
+Rules may overlap, and the first that matches decides. If none does, `next` applies. A blank matches
+no rule. A rule that earlier ones wholly cover leads nowhere, and nor does `next` if no answer or skip
+is left for it.
+
 The responses are CSV, with a header and a row for each person. The first column names the
 respondent, and each question has a column headed by its id. Any other columns are copied.
+- A number is an optional minus, digits, and optionally a point followed by zeros, so `007` and `7.0`
+  mean 7. Nothing else is allowed, not even surrounding spaces.
+- Ticks are one or more choices joined by `;`, as in `car;bus`, in any order and each only once.
 
 Before you convert:
 - List a write-in column, such as `mode_other`, as a question. Otherwise it's copied unchanged, and an
@@ -45,8 +60,8 @@ Before you convert:
   respondents look as if they stopped there, and their later answers are reported as stranded.
 
 ## What it writes
-In **questionnaire.json**, each question has `show` in place of its jumps, and the same condition
-for people to read in `show_in_words`.
+In **questionnaire.json**, each question has `show` in place of its jumps or rules, and the same
+condition for people to read in `show_in_words`.
 
 | `show` | The question is shown |
 |-|-|
@@ -61,11 +76,21 @@ question was shown, and was given one of those choices or skipped. For free text
 the new tool ignores hidden answers. So a condition names only the questions that decide it, and not
 the whole way there.
 
+Numbers and ticks have their own tests, which may have `"skipped": true` too.
+
+| Test | In words | It passes |
+|-|-|-|
+| `{"question": "age", "between": [[18, 64], [70, 70]]}` | `age is 18 to 64 or 70 to 70` | for a number in any of the ranges, which ascend and don't touch |
+| `{"question": "modes", "ticked": ["bus"], "not_ticked": ["car"]}` | `modes is ticked (any of "bus" and none of "car")` | when any of the first list is ticked, and none of the second |
+
+Both lists follow the order of `choices`, and an empty one is left out. So a test with only `skipped`
+passes only for a skip. A condition may test one tick-all question several times.
+
 In **responses.csv**, each question has a column for its answer, and another such as `mode.status`.
 
 | Status | Meaning |
 |-|-|
-| `answered` | They were asked, and this is their answer. With any other status, the answer is blank. |
+| `answered` | They were asked, and this is their answer, exactly as written. With any other status, the answer is blank. |
 | `skipped` | They were asked, and left it blank. |
 | `stopped` | They left a required question blank, so they went no further. |
 | `not_asked` | It wasn't on their final path. An answer left there is *stranded*, and is only in the report. |
@@ -75,12 +100,14 @@ skipping each optional question on their path.
 
 ## What's proved and what's tested
 Proved for every conversion that succeeds, from the text of the inputs to the text of the outputs:
-- The same answers lead through the same questions, in the same order, by the `jumps`, `if_skipped`
-  and `next` that you wrote as by the `show` that's written out. That includes someone who stops
-  partway or has stranded answers.
-- The title is kept, and so are each question's wording, its choices and whether it's required.
+- The same answers lead through the same questions, in the same order, by the `jumps`, `rules`,
+  `if_skipped` and `next` that you wrote as by the `show` that's written out. That includes every
+  number however it's spelled, every set of ticks in any order, rules that overlap, and someone who
+  stops partway or has stranded answers.
+- The title is kept, and so are each question's wording, its choices or range, and whether it's
+  tick-all or required.
 - A `show` only mentions earlier questions.
-- A question gets `"never"` exactly when no answers lead to it.
+- A question gets `"never"` exactly when no allowed answers lead to it.
 - The old sheet had just one column for each question, and each answer on a path was one that its
   question allows.
 - The new sheet has a row for each old one that isn't blank, in order. Under each question it has the
@@ -92,9 +119,9 @@ Proved for every conversion that succeeds, from the text of the inputs to the te
 - Changing what's stranded never changes which questions count as asked.
 
 It's also proved that a questionnaire whose JSON has the right fields is accepted exactly when its ids,
-choices and jumps are valid, and that nothing is saved until both inputs have been converted. After
-that, the exit code is 0 just when the save succeeds, and the save is never told that it may replace
-a folder.
+choices, ranges, rules and jumps are valid, and that nothing is saved until both inputs have been
+converted. After that, the exit code is 0 just when the save succeeds, and the save is never told
+that it may replace a folder.
 
 Where the proofs stop:
 - They take the two tools to work as this page says, which src/tools.stet spells out. Nothing has been
@@ -104,14 +131,16 @@ Where the proofs stop:
   `unless` were written the wrong way round. That the names are this page's is only tested.
 - They say nothing of a run that panics or runs out of memory.
 
-Only tested, mostly against a separate model of both tools. That tries every row for five questions,
-and every answer that can be reached in surveys of up to 12, with shuffled columns and awkward text.
+Only tested, mostly against a separate model of both tools. That tries every row for five questions
+with choices or free text, every way through three of any kind, and every answer that can be reached
+in surveys of up to 12, with shuffled columns and awkward text.
 - That `show_in_words` says what `show` does. The tests read the words back, and compare the two.
 - The report's wording and layout, its counts, its row numbers and its list of other columns.
 - That a valid sheet of responses is accepted, that damaged input causes no panic, and the messages
   and the other exit codes.
-- That conditions are simplified: a question on every path gets `always`, and no test or answer can
-  be dropped from a condition. It isn't always the shortest of all possible formulas.
+- That conditions are simplified: a question on every path gets `always`, and no test, range or
+  choice can be dropped from a condition. It isn't always the shortest of all possible formulas.
+- That ranges ascend and are joined, and that lists of ticks follow the order of `choices`.
 - Reading the inputs from disk, and saving each output under its own name. That includes that a crash
   or a failing disk leaves all the files or none, and that nothing is overwritten.
 
@@ -120,4 +149,5 @@ beside it in which that's built.
 
 Everything is held in memory. 500,000 responses to 200 questions take about 8 seconds and 1.4 GB, and
 each million stranded answers about 300 MB more. Very long lists of choices are slow: 500,000 answers
-to a question with 40,000 choices take about 25 seconds.
+to a question with 40,000 choices take about 25 seconds. A range's width costs nothing, and 60 choices
+with a rule each convert in a few milliseconds, but 50,000 rules on one number take about 10 seconds.
