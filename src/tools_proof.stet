@@ -111,18 +111,6 @@ proof fn tests_pass_when_triggers_are_met(
     == any trigger in derived[earlier.size].triggers() {
       is_met(trigger, earlier, outcomes_in(survey, cells))
     }
-
-  checks = new.questions[earlier.size].show.tests()
-  triggers = derived[earlier.size].triggers()
-
-  // They agree on each earlier question. Without this step, the proof takes a long search.
-  prove every at in 0..earlier.size {
-    if outcomes_in(survey, cells)[at] is some(outcome) {
-      is_trigger(triggers, at, outcome) == any check in checks {
-        check.question == new.questions[at].id and accepts(check, cells[at])
-      }
-    }
-  }
 }
 
 proof fn new_tool_takes_the_same(new: NewQuestion, question: Question, cell: Text) {
