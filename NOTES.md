@@ -1,7 +1,12 @@
 # Notes
 
 ## Open questions about the spec
-None.
+- **What if the missing code is also one of a question's own answers,** such as `NA` where that's a
+  choice, or `-99` in a range of -100 to 100? The sheet can't say which was meant, and reading it as
+  blank would lose real answers, against rules 3 and 5. So under that question it stays an answer, as
+  without `--missing`, and a warning names the question. The cost is that a skip there still comes out
+  as `answered`, and follows that answer's jump, and that the code is reported as stranded off the
+  path. The alternatives are to refuse such a sheet, or to read it as blank anyway.
 
 ## What must always hold
 1. The same answers lead through the same questions, in the same order, in both versions. That goes
@@ -17,6 +22,10 @@ None.
 8. `show_in_words` says the same as `show`.
 9. When several rules match, the first listed decides in both versions, however the number is spelled
    or the ticks are ordered.
+10. A cell that's read as blank because of the missing code gets the status that an empty one would,
+    and is never reported as stranded.
+11. Without `--missing`, no text is taken for a code, and no file or message mentions one, apart from
+    the help.
 
 ## Other rules that a user would notice
 - A cell that holds only whitespace, of any kind, is blank. A choice or a tick has to match exactly,
@@ -24,6 +33,10 @@ None.
 - An answer that its question doesn't allow stops the conversion if it's on the person's path, since
   the rest of that path is unknown. Each such row is named, with its question. Off the path, it's just
   stranded, and gets one line however many ticks it holds.
+- A missing code of only whitespace is blank too, and is refused. Any other is compared as it's given,
+  spaces and all, with the cell after its CSV quotes are taken off.
+- A code that starts with a dash, and isn't a number or just `-`, is given as in `--missing=-NA`. If
+  `--missing` is given twice, the last counts, as with `--out`.
 - In an answer, a point needs a zero after it, so `7.` is refused. `-0` means 0.
 - In the questionnaire, `min`, `max`, `from` and `to` are written without a point, an exponent or
   quotes. A mistake in a `number` or in `rules` names its question.
