@@ -1,6 +1,7 @@
 // Converts the old tool's sheet of responses into the new one's.
 import csv
 import json
+import ./missing { Code }
 import ./questionnaire { Question, Questionnaire, have_own_columns, status_heading }
 import ./response { Entry, is_allowed, is_asked, is_blank, is_true_to }
 
@@ -14,6 +15,7 @@ pub data Converted {
   respondent_count: Int = 0,
   other_columns: List<Text> = [],
   stranded: List<Stranded> = [],
+  missing_count: Int = 0,  // how many cells were read as blank because of the code
 
   // The cells that were read and written, for the claims to speak of.
   old_header: ProofOnly<List<Text>> = proof_only([]),
@@ -61,13 +63,13 @@ fn find_columns(survey: Questionnaire, names: [Text]) -> Columns {
   }
 
   // Reading a missing column as blank would turn every answer in a misspelled one into a skip.
-  missing = ids.filter_map(id => if by_id.has(id) {
+  absent = ids.filter_map(id => if by_id.has(id) {
     none
   } else {
     "there's no column for the question {json.quote(id)}"
   })
 
-  if not missing.is_empty() { fail InvalidResponses { messages: missing } }
+  if not absent.is_empty() { fail InvalidResponses { messages: absent } }
 
   Columns { questions: survey.questions.map(question => by_id[question.id]), others }
 }
@@ -187,7 +189,7 @@ fn refusal(question: Question, answer: Str) -> Text {
   "{json.quote(answer)} isn't {allowed} the question {json.quote(question.id)}"
 }
 
-fn convert_rows(survey: Questionnaire, source: Str) -> Converted {
+fn convert_rows(survey: Questionnaire, source: Str, code: Code?) -> Converted {
   proved require have_own_columns(survey.questions)
   claim if succeeds { is_sheet(source, result.old_header, result.old_rows) }
   claim if succeeds { has_one_column_each(survey, result.old_header) }
@@ -200,11 +202,11 @@ fn convert_rows(survey: Questionnaire, source: Str) -> Converted {
   }
 
   claim if succeeds {
-    are_new_rows(survey, result.old_header, filled_rows(result.old_rows), result.new_rows)
+    are_new_rows(survey, code, result.old_header, filled_rows(result.old_rows), result.new_rows)
   }
 
   claim if succeeds {
-    unnumbered(result.stranded) == all_stranded(survey, result.old_header, result.old_rows)
+    unnumbered(result.stranded) == all_stranded(survey, code, result.old_header, result.old_rows)
   }
 
   var reader = csv.named_reader(source, ',')
@@ -224,38 +226,42 @@ fn convert_rows(survey: Questionnaire, source: Str) -> Converted {
     invariant whole[1 + rows.size..] == csv.table_of(reader.remaining(), ',')
     invariant csv.has_same_cells([header] + rows, whole[..1 + rows.size])
     invariant has_written(writer, [top] + new_rows)
-    invariant if problems.is_empty() { are_new_rows(survey, header, filled_rows(rows), new_rows) }
+    invariant if problems.is_empty() {
+      are_new_rows(survey, code, header, filled_rows(rows), new_rows)
+    }
 
     // A refused row leaves a gap in the list, but then the conversion fails.
     invariant if problems.is_empty() {
-      unnumbered(converted.stranded) == all_stranded(survey, header, rows)
+      unnumbered(converted.stranded) == all_stranded(survey, code, header, rows)
     }
 
     spec earlier_rows = rows
     spec rows = rows + [reader.row]
     prove rows[..rows.size - 1] == earlier_rows
-    prove all_stranded(survey, header, rows)
-      == all_stranded(survey, header, earlier_rows) + stranded_in(
+    prove all_stranded(survey, code, header, rows)
+      == all_stranded(survey, code, header, earlier_rows) + stranded_in(
         survey,
         reader.row[0],
-        cells_in(survey, header, reader.row),
+        cells_in(survey, code, header, reader.row),
         survey.questions.size,
       )
 
-    // That's how a spreadsheet saves an empty row.
+    // That's how a spreadsheet saves an empty row. One with the code in it isn't empty.
     if reader.row.all(cell => cell.is_blank()) {
       proof blanks_are_not_stranded(
         survey,
         reader.row[0],
-        cells_in(survey, header, reader.row),
+        cells_in(survey, code, header, reader.row),
         survey.questions.size,
       )
       continue
     }
 
     row = reader.row_number
-    cells = columns.questions.map(column => reader.row[column])
-    prove cells == cells_in(survey, header, reader.row)
+    var cells = columns.questions.map(column => reader.row[column])
+    prove cells == written_in(survey, header, reader.row)
+    converted.missing_count += missing.clear(survey.questions, code, edit cells)
+    prove cells == cells_in(survey, code, header, reader.row)
     entries = response.classify(survey, cells) catch e {
       problems.push("row {row}: {refusal(survey.questions[e.question], cells[e.question])}")
       continue
@@ -264,7 +270,7 @@ fn convert_rows(survey: Questionnaire, source: Str) -> Converted {
     list_stranded(edit converted.stranded, survey, row, reader.row[0], cells, entries)
     write_response(edit writer, reader.row, columns.others, entries)
     spec new_row = response_cells(reader.row, columns.others, entries)
-    prove is_new_row(survey, header, reader.row, new_row)
+    prove is_new_row(survey, code, header, reader.row, new_row)
     spec new_rows = new_rows + [new_row]
     converted.respondent_count += 1
   }
@@ -278,7 +284,7 @@ fn convert_rows(survey: Questionnaire, source: Str) -> Converted {
   converted
 }
 
-pub fn convert(survey: Questionnaire, source: Str) -> Converted {
+pub fn convert(survey: Questionnaire, source: Str, code: Code? = none) -> Converted {
   proved require have_own_columns(survey.questions)
 
   // The old cells are all that the source has, and the new sheet reads back as the new cells.
@@ -296,13 +302,13 @@ pub fn convert(survey: Questionnaire, source: Str) -> Converted {
 
   // Each row that isn't blank is carried across, with just the answers that are on its path.
   claim if succeeds {
-    are_new_rows(survey, result.old_header, filled_rows(result.old_rows), result.new_rows)
+    are_new_rows(survey, code, result.old_header, filled_rows(result.old_rows), result.new_rows)
   }
 
   // Every stranded answer in the file is listed, in order, and nothing else is.
   claim if succeeds {
-    unnumbered(result.stranded) == all_stranded(survey, result.old_header, result.old_rows)
+    unnumbered(result.stranded) == all_stranded(survey, code, result.old_header, result.old_rows)
   }
 
-  convert_rows(survey, source) catch csv.ParseError(e) { fail invalid("{e}") }
+  convert_rows(survey, source, code) catch csv.ParseError(e) { fail invalid("{e}") }
 }

@@ -87,3 +87,34 @@ test "damaged CSV is refused" {
   expect refusals("id,car,make,car\n") == ["two columns have the same name, on line 1"]
   expect refusals("id,car,make\n1,no,\"a") == ["a quote isn't closed, on line 2"]
 }
+
+fn with_code(source: Str, code: Code) -> Converted {
+  convert(questionnaire.parse(cars), source, code)
+}
+
+test "the missing code gets the status that an empty cell would, and isn't stranded" {
+  result = with_code("id,car,make\n1,yes,NA\n2,no,\"NA\"\n3,NA,NA\n4,yes,\n", "NA")
+  expect result.sheet == converted("id,car,make\n1,yes,\n2,no,\n3,,\n4,yes,\n").sheet
+  expect result.missing_count == 4 and result.stranded.is_empty()
+}
+
+test "other columns keep the code, and a row with the code in it isn't empty" {
+  result = with_code("id,wave,car,make\nNA,NA,no,\n,,,NA\n,NA,,\n,,,\n", "NA")
+  expect result.sheet
+    == "id,wave,car,car.status,make,make.status\n"
+      + "NA,NA,no,answered,,not_asked\n"
+      + ",,,stopped,,not_asked\n"
+      + ",NA,,stopped,,not_asked\n"
+  expect result.missing_count == 1
+}
+
+test "a heading isn't taken for the code" {
+  expect with_code("id,car,make\n1,yes,make\n", "make").sheet
+    == header + "1,yes,answered,,skipped\n"
+}
+
+test "a choice that's spelled like the code is carried across, and its jump is taken" {
+  result = with_code("id,car,make\n1,no,no\n2,yes,no\n", "no")
+  expect result.sheet == header + "1,no,answered,,not_asked\n2,yes,answered,,skipped\n"
+  expect result.missing_count == 2
+}

@@ -13,12 +13,19 @@ pub spec fn has_one_column_each(survey: Questionnaire, header: [Text]) -> Bool {
 }
 
 // What a row has under each question's id.
-pub spec fn cells_in(survey: Questionnaire, header: [Text], row: [Text]) -> [Text] {
+pub spec fn written_in(survey: Questionnaire, header: [Text], row: [Text]) -> [Text] {
   claim result.size == survey.questions.size
 
   survey.questions.map(
     question => cell_at(row, header.find_where(name => name == question.id) else -1)
   )
+}
+
+// The same, with a blank wherever the code is in place of an answer.
+pub spec fn cells_in(survey: Questionnaire, code: Code?, header: [Text], row: [Text]) -> [Text] {
+  claim result.size == survey.questions.size
+
+  missing.as_read(survey.questions, code, written_in(survey, header, row))
 }
 
 pub spec fn is_stranded(survey: Questionnaire, cells: [Text], at: Int) -> Bool {
@@ -45,31 +52,41 @@ pub spec fn stranded_in(
 
 pub spec fn all_stranded(
   survey: Questionnaire,
+  code: Code?,
   header: [Text],
   rows: [List<Text>],
 ) -> [(Text, Text, Text)] {
   row = rows.last() else return []
-  all_stranded(survey, header, rows[..rows.size - 1])
-    + stranded_in(survey, cell_at(row, 0), cells_in(survey, header, row), survey.questions.size)
+  all_stranded(survey, code, header, rows[..rows.size - 1]) + stranded_in(
+    survey,
+    cell_at(row, 0),
+    cells_in(survey, code, header, row),
+    survey.questions.size,
+  )
 }
 
 // That list misses no stranded answer, whichever row and question it's in.
 pub proof fn all_stranded_has_each(
   survey: Questionnaire,
+  code: Code?,
   header: [Text],
   rows: [List<Text>],
   person: Int,
   at: Int,
 ) {
   require 0 <= person < rows.size, 0 <= at < survey.questions.size
-  require is_stranded(survey, cells_in(survey, header, rows[person]), at)
-  claim all_stranded(survey, header, rows).has(
-    (cell_at(rows[person], 0), survey.questions[at].id, cells_in(survey, header, rows[person])[at])
+  require is_stranded(survey, cells_in(survey, code, header, rows[person]), at)
+  claim all_stranded(survey, code, header, rows).has(
+    (
+      cell_at(rows[person], 0),
+      survey.questions[at].id,
+      cells_in(survey, code, header, rows[person])[at],
+    )
   )
   decreases rows.size
 
   if person < rows.size - 1 {
-    all_stranded_has_each(survey, header, rows[..rows.size - 1], person, at)
+    all_stranded_has_each(survey, code, header, rows[..rows.size - 1], person, at)
   }
 }
 
@@ -117,14 +134,20 @@ pub spec fn has_known_path(survey: Questionnaire, cells: [Text]) -> Bool {
 }
 
 // Whether `new` has the cells of `row` that aren't answers, and then each question's pair.
-pub spec fn is_new_row(survey: Questionnaire, header: [Text], row: [Text], new: [Text]) -> Bool {
+pub spec fn is_new_row(
+  survey: Questionnaire,
+  code: Code?,
+  header: [Text],
+  row: [Text],
+  new: [Text],
+) -> Bool {
   others = non_questions(survey, header)
-  has_known_path(survey, cells_in(survey, header, row))
+  has_known_path(survey, cells_in(survey, code, header, row))
     and new.size == others.size + 2 * survey.questions.size
     and (every at, column in others { new[at] == cell_at(row, column) })
     and every at in 0..survey.questions.size {
       (new[others.size + 2 * at], new[others.size + 2 * at + 1])
-        == new_pair(survey, cells_in(survey, header, row), at)
+        == new_pair(survey, cells_in(survey, code, header, row), at)
     }
 }
 
@@ -135,10 +158,11 @@ pub spec fn filled_rows(rows: [List<Text>]) -> [List<Text>] {
 // Whether `new_rows` has a row for each of `rows`, in order.
 pub spec fn are_new_rows(
   survey: Questionnaire,
+  code: Code?,
   header: [Text],
   rows: [List<Text>],
   new_rows: [List<Text>],
 ) -> Bool {
   new_rows.size == rows.size
-    and every at, row in rows { is_new_row(survey, header, row, new_rows[at]) }
+    and every at, row in rows { is_new_row(survey, code, header, row, new_rows[at]) }
 }
