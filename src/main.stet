@@ -6,6 +6,7 @@ import printf
 import system
 import ./conditions
 import ./export { NewQuestionnaire }
+import ./missing { Code }
 import ./questionnaire { InvalidQuestionnaire }
 import ./report
 import ./sheet { InvalidResponses }
@@ -17,10 +18,14 @@ data Options {
   questionnaire: cli.File,  // the questions and their jumps, as JSON
   responses: cli.File,      // a row for each respondent, as CSV
   out: cli.File,            // a new folder for questionnaire.json, responses.csv and report.txt
+  missing: Code?,           // what the sheet has in place of a blank, such as NA or -99
 }
 
 Options is cli.Cli {
-  questionnaire as "QUESTIONNAIRE", responses as "RESPONSES", out as "-o --out FOLDER"
+  questionnaire as "QUESTIONNAIRE",
+  responses as "RESPONSES",
+  out as "-o --out FOLDER",
+  missing as "--missing CODE"
 }
 
 // Files are written only as one whole folder, and only after both inputs have been converted.
@@ -31,7 +36,7 @@ claim never uses files except [
 ]
 
 claim before save(_, outputs) {
-  any convert(_, _) returned converted { converted == outputs }
+  any convert(_, _, _) returned converted { converted == outputs }
 }
 
 claim never uses file_trees.save_tree_with except [save]
@@ -43,7 +48,7 @@ claim before file_trees.save_tree_with(_, options, _) {
 
 data Outputs { questionnaire: Text, responses: Text, report: Text }
 
-fn convert(questionnaire_source: Str, responses_source: Str) -> Outputs {
+fn convert(questionnaire_source: Str, responses_source: Str, code: Code? = none) -> Outputs {
   // The same answers lead through the same questions, in the same order, in both files.
   claim if succeeds {
     questionnaire.decode(questionnaire_source) returns written
@@ -85,14 +90,14 @@ fn convert(questionnaire_source: Str, responses_source: Str) -> Outputs {
   // reported.
   claim if succeeds {
     questionnaire.parse(questionnaire_source) returns parsed
-      and sheet.convert(parsed, responses_source) returns responses
+      and sheet.convert(parsed, responses_source, code) returns responses
       and result.responses == responses.sheet
       and (every each in responses.stranded { result.report.contains(report.stranded_line(each)) })
-      and result.report == report.to_text(parsed, responses)
+      and result.report == report.to_text(parsed, responses, code)
   }
 
   survey = questionnaire.parse(questionnaire_source)
-  converted = sheet.convert(survey, responses_source)
+  converted = sheet.convert(survey, responses_source, code)
   derived = export.shortest_conditions(survey)
   exported = export.to_json(survey, derived)
   spec given = questionnaire.decode(questionnaire_source).questions
@@ -121,7 +126,7 @@ fn convert(questionnaire_source: Str, responses_source: Str) -> Outputs {
 
   Outputs {
     questionnaire: exported,
-    report: report.to_text(survey, converted),
+    report: report.to_text(survey, converted, code),
     responses: take converted.sheet,
   }
 }
@@ -164,6 +169,7 @@ fn main() -> u8 {
   outputs = convert(
     io.read_text(options.questionnaire.path()),
     io.read_text(options.responses.path()),
+    options.missing,
   ) catch failure {
     return match failure {
       InvalidQuestionnaire(e) => complain(1, options.questionnaire, [e.message])

@@ -239,11 +239,11 @@ test "they agree with it on longer surveys, shuffled columns and awkward text" (
   check_against_model(samples.awkward(seed))
 }
 
-fn expect_report(questions: Str, responses: Str, report: Str) {
+fn expect_report(questions: Str, responses: Str, report: Str, options: Str = "") {
   with_example(() => {
     write_file("q.json", questions)
     write_file("r.csv", responses)
-    expect run_command(command) == CommandResult { stdout: report }
+    expect run_command("{command} {options}") == CommandResult { stdout: report }
   })
 }
 
@@ -474,4 +474,178 @@ test "damaged numbers, ticks and rules cause no panic" (position: u16, new_byte:
   )
   _ = convert(damaged(questions, position, new_byte), responses) catch _ {}
   _ = convert(questions, damaged(responses, position, new_byte)) catch _ {}
+}
+
+const commute = `
+  {"questions": [
+    {"id": "years_old", "text": "How old are you?", "number": {"min": 0, "max": 120},
+     "required": true, "rules": [{"to": 17, "jump": "end"}]},
+    {"id": "modes", "text": "How do you travel?", "tick_all": true, "choices": ["car", "bus", "bike"],
+     "rules": [{"ticked": ["car"], "jump": "parking"}], "if_skipped": "comments"},
+    {"id": "fare", "text": "What's the fare?", "next": "comments"},
+    {"id": "parking", "text": "Is parking free?", "choices": ["yes", "no"]},
+    {"id": "comments", "text": "Anything else?"}
+  ]}
+  `
+
+test "the missing code isn't stranded, and is counted on the path and off it" with scenarios {
+  responses = """
+    id,years_old,modes,fare,parking,comments
+    ann,30,bus,2.50,NA,NA
+    bo,41,bus;car,3,no,Too hilly
+    cy,12,NA,NA,NA,NA
+    di,52,car,,NA,
+
+    """
+  report = """
+    Converted 5 questions and 4 responses.
+    Other columns, copied unchanged: "id"
+    Missing code "NA": 7 cells read as blank
+
+    Unreachable questions: none
+
+    Stranded answers: 1
+      row 3, respondent "bo", question "fare": "3"
+
+    """
+  expect_report(commute, responses, report, "--missing NA")
+}
+
+test "the missing code stops at a required question, and follows if_skipped at another"
+    with scenarios {
+  responses = """
+    id,years_old,modes,fare,parking,comments
+    ann,-99,bus,-99,-99,-99
+    bo,30,-99,2.50,-99,Fine
+
+    """
+  report = """
+    Converted 5 questions and 2 responses.
+    Other columns, copied unchanged: "id"
+    Missing code "-99": 6 cells read as blank
+
+    Unreachable questions: none
+
+    Stranded answers: 2
+      row 2, respondent "ann", question "modes": "bus"
+      row 3, respondent "bo", question "fare": "2.50"
+
+    """
+  expect_report(commute, responses, report, "--missing -99")
+}
+
+test "a cell that's only like the missing code is an answer" with scenarios {
+  responses = """
+    id,years_old,modes,fare,parking,comments
+    ann,12,car;NA,na,NA, NA
+
+    """
+  report = """
+    Converted 5 questions and 1 response.
+    Other columns, copied unchanged: "id"
+    Missing code "NA": 1 cell read as blank
+
+    Unreachable questions: none
+
+    Stranded answers: 3
+      row 2, respondent "ann", question "modes": "car;NA"
+      row 2, respondent "ann", question "fare": "na"
+      row 2, respondent "ann", question "comments": " NA"
+
+    """
+  expect_report(commute, responses, report, "--missing NA")
+}
+
+test "the missing code isn't counted in other columns" with scenarios {
+  responses = """
+    id,wave,years_old,modes,fare,parking,comments
+    -99,-99,30,car,,yes,
+
+    """
+  report = """
+    Converted 5 questions and 1 response.
+    Other columns, copied unchanged: "id", "wave"
+    Missing code "-99": 0 cells read as blank
+
+    Unreachable questions: none
+
+    Stranded answers: none
+
+    """
+  expect_report(commute, responses, report, "--missing=-99")
+}
+
+test "a row of missing codes isn't dropped as empty" with scenarios {
+  responses = """
+    id,years_old,modes,fare,parking,comments
+    ,NA,NA,NA,NA,NA
+    ,,,,,
+    bo,12,,,yes,
+
+    """
+  report = """
+    Converted 5 questions and 2 responses.
+    Other columns, copied unchanged: "id"
+    Missing code "NA": 5 cells read as blank
+
+    Unreachable questions: none
+
+    Stranded answers: 1
+      row 4, respondent "bo", question "parking": "yes"
+
+    """
+  expect_report(commute, responses, report, "--missing NA")
+}
+
+test "an answer that isn't the given code is still refused on the path" with scenarios {
+  with_example(() => {
+    header = "id,years_old,modes,fare,parking,comments\n"
+    write_file("q.json", commute)
+    write_file("r.csv", header + "ann,-99.0,-99,-99,-99,-99\n")
+    expect_refusal(
+      "{command} --missing -99",
+      1,
+      `r.csv: row 2: "-99.0" isn't a whole number from 0 to 120 for the question "years_old"`,
+    )
+    write_file("r.csv", header + "ann,30,NA,NA,NA,NA\n")
+    expect_refusal(
+      command,
+      1,
+      `r.csv: row 2: "NA" isn't one or more different choices, joined by ";", `
+        + `of the question "modes"`,
+    )
+  })
+}
+
+test "a blank missing code is a wrong command line" with scenarios {
+  with_example(() => {
+    option = each("--missing ' '", "--missing ''", "--missing=", "--missing '\t\u{a0}'")
+    expect_refusal("{command} {option}", 2, "--missing: can't be blank (see --help)")
+  })
+}
+
+test "the example converts alike with a code in its empty cells" with scenarios {
+  (option, code) = each(
+    ("--missing NA", "NA"),
+    ("--missing -", "-"),
+    ("--missing=-NA", "-NA"),
+    ("--missing x --missing NA", "NA"),
+  )
+  plain = convert(example_questions.utf8_lossy(), example_responses.utf8_lossy())
+  var coded = ""
+  for row in csv.rows(example_responses.utf8_lossy(), ',') {
+    coded.add(row.map(cell => if cell == "" { Text(code) } else { copy cell }).join(",") + "\n")
+  }
+
+  with_example(() => {
+    write_file("r.csv", coded)
+    report = plain.report.replace(
+      "\n\nUnreachable",
+      "\nMissing code \"{code}\": 12 cells read as blank\n\nUnreachable",
+    )
+    expect run_command("{command} {option}") == CommandResult { stdout: report }
+    expect read_file("new/report.txt") == report
+    expect read_file("new/responses.csv") == plain.responses
+    expect read_file("new/questionnaire.json") == plain.questionnaire
+  })
 }

@@ -1,5 +1,6 @@
 // Tells the researchers what was converted, and what they should look at.
 import json
+import ./missing { Code }
 import ./questionnaire { Question, Questionnaire }
 import ./sheet { Converted, Stranded }
 
@@ -21,6 +22,13 @@ pub fn stranded_line(stranded: Stranded) -> Text {
 
   who = "row {stranded.row}, respondent {json.quote(stranded.respondent)}"
   "  {who}, question {json.quote(stranded.question)}: {json.quote(stranded.answer)}\n"
+}
+
+pub fn missing_line(code: Code, count: Int) -> Text {
+  claim line_count(result) == 1
+  claim result.contains(json.quote(code))
+
+  "Missing code {json.quote(code)}: {count.with_noun("cell", "cells")} read as blank\n"
 }
 
 // Returns the positions of the questions to report.
@@ -64,17 +72,21 @@ fn unreachable_section(survey: Questionnaire) -> Text {
   )
 }
 
-pub fn to_text(survey: Questionnaire, responses: Converted) -> Text {
+pub fn to_text(survey: Questionnaire, responses: Converted, code: Code? = none) -> Text {
   claim every at in unreachable(survey) { result.contains(unreachable_line(survey.questions[at])) }
   claim every each in responses.stranded { result.contains(stranded_line(each)) }
+  claim if code is some(text) { result.contains(missing_line(text, responses.missing_count)) }
 
-  // Nothing else is listed. The summary and the two headings take two lines each.
-  claim line_count(result) == 6 + unreachable(survey).size + responses.stranded.size
+  // Nothing else is listed. The summary and the two headings take two lines each, and a code one
+  // more.
+  claim line_count(result)
+    == (if code is none { 6 } else { 7 }) + unreachable(survey).size + responses.stranded.size
 
   questions = survey.questions.size.with_noun("question", "questions")
   people = responses.respondent_count.with_noun("response", "responses")
   others = responses.other_columns.map(name => json.quote(name)).join(", ")
   "Converted {questions} and {people}.\nOther columns, copied unchanged: {others}\n"
+    + (if code is some(text) { missing_line(text, responses.missing_count) } else { "" })
     + unreachable_section(survey)
     + section("Stranded answers", responses.stranded.map(each => stranded_line(each)))
 }

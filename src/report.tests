@@ -33,3 +33,8 @@ test "each unreachable question and stranded answer gets one line" {
 
     """
 }
+
+test "the missing code is quoted, and its count has commas" {
+  expect missing_line("\"n\na\"", 1200)
+    == `Missing code "\"n\na\"": 1,200 cells read as blank` + "\n"
+}
