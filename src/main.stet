@@ -46,7 +46,7 @@ claim before file_trees.save_tree_with(_, options, _) {
   not options.replace_target and not options.allow_empty_target
 }
 
-data Outputs { questionnaire: Text, responses: Text, report: Text }
+data Outputs { questionnaire: Text, responses: Text, report: Text, warnings: List<Text> }
 
 fn convert(questionnaire_source: Str, responses_source: Str, code: Code? = none) -> Outputs {
   // The same answers lead through the same questions, in the same order, in both files.
@@ -128,6 +128,7 @@ fn convert(questionnaire_source: Str, responses_source: Str, code: Code? = none)
     questionnaire: exported,
     report: report.to_text(survey, converted, code),
     responses: take converted.sheet,
+    warnings: missing.warnings(survey.questions, code),
   }
 }
 
@@ -179,6 +180,7 @@ fn main() -> u8 {
   }
 
   save(options.out.path(), outputs) catch e { return complain(3, options.out, ["{e}"]) }
+  _ = complain(0, options.questionnaire, outputs.warnings)
   print_report(outputs.report) catch e {
     if e.reason is :closed { return 0 }  // The reader has seen enough, as with `| head`.
     return complain(0, options.out, ["it was saved, but its report.txt couldn't be printed"])

@@ -649,3 +649,39 @@ test "the example converts alike with a code in its empty cells" with scenarios 
     expect read_file("new/questionnaire.json") == plain.questionnaire
   })
 }
+
+test "a question that offers the missing code keeps it as an answer, with a warning"
+    with scenarios {
+  questions = `
+    {"questions": [
+      {"id": "region", "text": "", "choices": ["EU", "NA"], "jumps": {"EU": "end"}, "if_skipped": "end"},
+      {"id": "state", "text": ""},
+      {"id": "trips", "text": "", "choices": ["EU", "NA"], "tick_all": true}
+    ]}
+    `
+  report = """
+    Converted 3 questions and 2 responses.
+    Other columns, copied unchanged: "id"
+    Missing code "NA": 1 cell read as blank
+
+    Unreachable questions: none
+
+    Stranded answers: 1
+      row 3, respondent "bo", question "trips": "NA"
+
+    """
+  warnings = """
+    survey-jumps: q.json: question "region": "NA" is one of its answers, so it isn't read as blank there
+    survey-jumps: q.json: question "trips": "NA" is one of its answers, so it isn't read as blank there
+
+    """
+  with_example(() => {
+    write_file("q.json", questions)
+    write_file("r.csv", "id,region,state,trips\nann,NA,Ohio,NA\nbo,EU,NA,NA\n")
+    expect run_command("{command} --missing NA")
+      == CommandResult { stdout: report, stderr: warnings }
+    expect read_file("new/responses.csv")?.ends_with(
+      "\nann,NA,answered,Ohio,answered,NA,answered\nbo,EU,answered,,not_asked,,not_asked\n"
+    ) == true
+  })
+}

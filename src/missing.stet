@@ -1,4 +1,5 @@
 // The code, such as NA or -99, that some exports write where no answer was given.
+import json
 import ./questionnaire { Question }
 import ./response { is_allowed }
 import ./ticks
@@ -24,6 +25,15 @@ fn offers(question: Question, code: Code) -> Bool {
     :number(scale) => scale.whole.parse(code) is not none
     :tick_all(precedence) => ticks.foremost(precedence, code) is not none
   }
+}
+
+// Names each question under which the code can't be told from an answer.
+pub fn warnings(questions: [Question], code: Code?) -> List<Text> {
+  text = code else return []
+  reason = "{json.quote(text)} is one of its answers, so it isn't read as blank there"
+  questions
+    .filter(question => offers(question, text))
+    .map(question => "question {json.quote(question.id)}: {reason}")
 }
 
 // A cell for each question, as they're read.
