@@ -196,6 +196,18 @@ fn expected_sheet(sample: Sample, paths: [List<Text>]) -> List<List<Text>> {
   rows
 }
 
+fn expected_missing_line(sample: Sample) -> Text {
+  code = sample.code else return ""
+  var count = 0
+  for person, cells in sample.rows {
+    for at in 0..cells.size {
+      if sample.is_coded(person, at) { count += 1 }
+    }
+  }
+
+  "Missing code {json.quote(code)}: {count.with_noun("cell", "cells")} read as blank\n"
+}
+
 fn expected_report(sample: Sample, paths: [List<Text>]) -> Text {
   questions = sample.survey.questions
   unreachable = questions
@@ -215,6 +227,7 @@ fn expected_report(sample: Sample, paths: [List<Text>]) -> Text {
   "Converted {questions.size.with_noun("question", "questions")}"
     + " and {paths.size.with_noun("response", "responses")}.\n"
     + "Other columns, copied unchanged: {others.join(", ")}\n"
+    + expected_missing_line(sample)
     + "\nUnreachable questions: {counted(unreachable)}"
     + "\nStranded answers: {counted(stranded)}"
 }
@@ -224,11 +237,14 @@ fn counted(lines: [Text]) -> Text {
 }
 
 fn check_against_model(sample: Sample) {
-  outputs = convert(json.encode(sample.survey), sample.sheet())
+  outputs = convert(json.encode(sample.survey), sample.sheet(), sample.code)
   paths = sample.rows.map(cells => model.old_tool_asks(sample.survey.questions, cells))
   check_questionnaire(outputs.questionnaire, sample, paths)
   expect csv.rows(outputs.responses, ',') == expected_sheet(sample, paths)
   expect outputs.report == expected_report(sample, paths)
+  expect outputs.warnings.size == sample.survey.questions.count(
+    question => sample.code is some(code) and question.offers(code)
+  )
 }
 
 test "all three outputs agree with a model of both tools" (questions: [SmallQuestion; 5]) {
@@ -237,6 +253,10 @@ test "all three outputs agree with a model of both tools" (questions: [SmallQues
 
 test "they agree with it on longer surveys, shuffled columns and awkward text" (seed: u64) {
   check_against_model(samples.awkward(seed))
+}
+
+test "they agree with it when the sheet has a code for its empty answers" (seed: u64) {
+  check_against_model(samples.coded(seed))
 }
 
 fn expect_report(questions: Str, responses: Str, report: Str, options: Str = "") {

@@ -46,6 +46,15 @@ fn OldQuestion.jump_after(self, answer: Text) -> Text? {
   @jumps.get(answer) else @next
 }
 
+// Whether someone could have picked, ticked or counted this code. It's a word or a plain integer.
+pub fn OldQuestion.offers(self, code: Text) -> Bool {
+  if @number is some(limits) {
+    return code.to_int() is some(number) and limits.min <= number <= limits.max
+  }
+
+  (@choices else []).has(code)
+}
+
 // The ids of the questions that the old tool asks, in order.
 pub fn old_tool_asks(questions: [OldQuestion], cells: [Text]) -> List<Text> {
   var asked = List<Text>(), jumping_to: Text? = none

@@ -2,12 +2,24 @@
 import random { Rng }
 import ./model { Limits, OldQuestion, OldRule, OldSurvey }
 
-// `rows` have a cell for each question, in the questionnaire's order. `header` is the sheet's.
-pub data Sample { survey: OldSurvey, header: List<Text>, rows: List<List<Text>> }
+// `rows` have a cell for each question, in the questionnaire's order. `header` is the sheet's, and
+// `code` is what it has for an empty answer.
+pub data Sample {
+  survey: OldSurvey,
+  header: List<Text>,
+  rows: List<List<Text>>,
+  code: Text? = none,
+}
+
+// Under a question that offers the code, the sheet leaves an empty answer empty.
+pub fn Sample.is_coded(self, person: Size, at: Size) -> Bool {
+  @code is some(code) and @rows[person][at] == "" and not @survey.questions[at].offers(code)
+}
 
 // What the sheet has for this person under this heading.
 pub fn Sample.cell(self, person: Size, heading: Str) -> Text {
   if @survey.questions.find_where(question => question.id == heading) is some(at) {
+    if @code is some(code) and @is_coded(person, at) { return code }
     return @rows[person][at]
   }
 
@@ -250,6 +262,22 @@ pub fn awkward(seed: u64) -> Sample {
     survey: OldSurvey { title, questions },
     header,
   }
+}
+
+// The same, with a missing code that's often one of the choices, numbers or headings too.
+pub fn coded(seed: u64) -> Sample {
+  var sample = awkward(seed), rng = random.new(~seed)
+  code = if rng.below(3) == 0 { "{rng.below(7) - 3}" } else { some_words(edit rng, 1)[0] }
+
+  // Free text that's just the code couldn't be told from it, so it becomes a near miss.
+  for edit row in sample.rows {
+    for at, question in sample.survey.questions {
+      if row[at] == code and not question.offers(code) { row[at].add(" ") }
+    }
+  }
+
+  sample.code = code
+  sample
 }
 
 // Every way to finish the survey from `at` on, as the cell of each question that's asked.

@@ -38,6 +38,13 @@ expect_line printed 'Stranded answers: 500'
 [ "$(grep -c ',y,answered,,skipped,,not_asked,,not_asked$' tall/responses.csv)" = 50000 ]
 [ "$(grep -c stale tall/responses.csv)" = 0 ]
 
+# The same sheet comes out when each empty cell holds a code.
+sed 's/,,/,-99,/g; s/,,/,-99,/g; s/,$/,-99/' r.csv > coded.csv
+"$PROGRAM" q.json coded.csv --out coded --missing -99 > printed
+expect_line printed 'Missing code "-99": 5,049,500 cells read as blank'
+sed 3d printed | cmp - tall/report.txt
+cmp coded/responses.csv tall/responses.csv
+
 # A condition stays short, however many paths lead to its question.
 make_survey 1250 100
 "$PROGRAM" q.json r.csv --out wide > printed
