@@ -72,6 +72,18 @@ fn unreachable_section(survey: Questionnaire) -> Text {
   )
 }
 
+fn summary(survey: Questionnaire, responses: Converted, code: Code?) -> Text {
+  claim line_count(result) == if code is none { 2 } else { 3 }
+  claim if code is some(text) { result.contains(missing_line(text, responses.missing_count)) }
+
+  questions = survey.questions.size.with_noun("question", "questions")
+  people = responses.respondent_count.with_noun("response", "responses")
+  others = responses.other_columns.map(name => json.quote(name)).join(", ")
+  lines = "Converted {questions} and {people}.\nOther columns, copied unchanged: {others}\n"
+  prove line_count(lines) == 2
+  if code is some(text) { lines + missing_line(text, responses.missing_count) } else { lines }
+}
+
 pub fn to_text(survey: Questionnaire, responses: Converted, code: Code? = none) -> Text {
   claim every at in unreachable(survey) { result.contains(unreachable_line(survey.questions[at])) }
   claim every each in responses.stranded { result.contains(stranded_line(each)) }
@@ -82,11 +94,7 @@ pub fn to_text(survey: Questionnaire, responses: Converted, code: Code? = none) 
   claim line_count(result)
     == (if code is none { 6 } else { 7 }) + unreachable(survey).size + responses.stranded.size
 
-  questions = survey.questions.size.with_noun("question", "questions")
-  people = responses.respondent_count.with_noun("response", "responses")
-  others = responses.other_columns.map(name => json.quote(name)).join(", ")
-  "Converted {questions} and {people}.\nOther columns, copied unchanged: {others}\n"
-    + (if code is some(text) { missing_line(text, responses.missing_count) } else { "" })
+  summary(survey, responses, code)
     + unreachable_section(survey)
     + section("Stranded answers", responses.stranded.map(each => stranded_line(each)))
 }

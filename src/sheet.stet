@@ -209,6 +209,10 @@ fn convert_rows(survey: Questionnaire, source: Str, code: Code?) -> Converted {
     unnumbered(result.stranded) == all_stranded(survey, code, result.old_header, result.old_rows)
   }
 
+  claim if succeeds {
+    result.missing_count == all_missing(survey, code, result.old_header, result.old_rows)
+  }
+
   var reader = csv.named_reader(source, ',')
   columns = find_columns(survey, reader.names)
   var converted = Converted { other_columns: columns.others.map(column => reader.names[column]) }
@@ -226,6 +230,7 @@ fn convert_rows(survey: Questionnaire, source: Str, code: Code?) -> Converted {
     invariant whole[1 + rows.size..] == csv.table_of(reader.remaining(), ',')
     invariant csv.has_same_cells([header] + rows, whole[..1 + rows.size])
     invariant has_written(writer, [top] + new_rows)
+    invariant converted.missing_count == all_missing(survey, code, header, rows)
     invariant if problems.is_empty() {
       are_new_rows(survey, code, header, filled_rows(rows), new_rows)
     }
@@ -246,8 +251,13 @@ fn convert_rows(survey: Questionnaire, source: Str, code: Code?) -> Converted {
         survey.questions.size,
       )
 
+    prove all_missing(survey, code, header, rows)
+      == all_missing(survey, code, header, earlier_rows)
+        + missing.count_in(survey.questions, code, written_in(survey, header, reader.row))
+
     // That's how a spreadsheet saves an empty row. One with the code in it isn't empty.
     if reader.row.all(cell => cell.is_blank()) {
+      proof blanks_have_no_code(survey, code, header, reader.row)
       proof blanks_are_not_stranded(
         survey,
         reader.row[0],
@@ -308,6 +318,11 @@ pub fn convert(survey: Questionnaire, source: Str, code: Code? = none) -> Conver
   // Every stranded answer in the file is listed, in order, and nothing else is.
   claim if succeeds {
     unnumbered(result.stranded) == all_stranded(survey, code, result.old_header, result.old_rows)
+  }
+
+  // Each cell that's read as blank because of the code is counted, on the path or off it.
+  claim if succeeds {
+    result.missing_count == all_missing(survey, code, result.old_header, result.old_rows)
   }
 
   convert_rows(survey, source, code) catch csv.ParseError(e) { fail invalid("{e}") }

@@ -47,3 +47,15 @@ proof fn blanks_are_not_stranded(
   require every cell in cells { is_blank(cell) }
   claim stranded_in(survey, respondent, cells, count).size == 0
 }
+
+// The code isn't blank, so a blank row doesn't have it.
+proof fn blanks_have_no_code(survey: Questionnaire, code: Code?, header: [Text], row: [Text]) {
+  require every cell in row { is_blank(cell) }
+  claim every cell in cells_in(survey, code, header, row) { is_blank(cell) }
+  claim missing.count_in(survey.questions, code, written_in(survey, header, row)) == 0
+
+  prove every cell in written_in(survey, header, row) { is_blank(cell) }
+  prove every at, cell in written_in(survey, header, row) {
+    not missing.is_missing(survey.questions[at], code, cell)
+  }
+}

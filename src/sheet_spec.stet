@@ -90,6 +90,30 @@ pub proof fn all_stranded_has_each(
   }
 }
 
+// A cell with the code in place of an answer is never stranded, and never counted as an answer.
+pub proof fn missing_is_no_answer(
+  survey: Questionnaire,
+  code: Code?,
+  header: [Text],
+  row: [Text],
+  at: Int,
+) {
+  require 0 <= at < survey.questions.size
+  require missing.is_missing(survey.questions[at], code, written_in(survey, header, row)[at])
+  claim not is_stranded(survey, cells_in(survey, code, header, row), at)
+  claim new_pair(survey, cells_in(survey, code, header, row), at) is ("", status)
+    and status != "answered"
+}
+
+pub spec fn all_missing(
+  survey: Questionnaire,
+  code: Code?,
+  header: [Text],
+  rows: [List<Text>],
+) -> Int {
+  rows.sum(row => missing.count_in(survey.questions, code, written_in(survey, header, row)))
+}
+
 pub spec fn unnumbered(stranded: [Stranded]) -> [(Text, Text, Text)] {
   stranded.map(each => (each.respondent, each.question, each.answer))
 }
