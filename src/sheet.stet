@@ -230,10 +230,12 @@ fn convert_rows(survey: Questionnaire, source: Str, code: Code?) -> Converted {
     invariant whole[1 + rows.size..] == csv.table_of(reader.remaining(), ',')
     invariant csv.has_same_cells([header] + rows, whole[..1 + rows.size])
     invariant has_written(writer, [top] + new_rows)
-    invariant converted.missing_count == all_missing(survey, code, header, rows)
     invariant if problems.is_empty() {
       are_new_rows(survey, code, header, filled_rows(rows), new_rows)
     }
+
+    // The count covers every row so far, even a refused one.
+    invariant converted.missing_count == all_missing(survey, code, header, rows)
 
     // A refused row leaves a gap in the list, but then the conversion fails.
     invariant if problems.is_empty() {

@@ -54,7 +54,6 @@ proof fn blanks_have_no_code(survey: Questionnaire, code: Code?, header: [Text],
   claim every cell in cells_in(survey, code, header, row) { is_blank(cell) }
   claim missing.count_in(survey.questions, code, written_in(survey, header, row)) == 0
 
-  prove every cell in written_in(survey, header, row) { is_blank(cell) }
   prove every at, cell in written_in(survey, header, row) {
     not missing.is_missing(survey.questions[at], code, cell)
   }
