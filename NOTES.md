@@ -25,7 +25,7 @@
 10. A cell that's read as blank because of the missing code gets the status that an empty one would,
     and is never reported as stranded.
 11. Without `--missing`, no text is taken for a code, and no file or message mentions one, apart from
-    the help.
+    the help and its hint for a mistyped option.
 
 ## Other rules that a user would notice
 - A cell that holds only whitespace, of any kind, is blank. A choice or a tick has to match exactly,

@@ -53,6 +53,19 @@ respondent, and each question has a column headed by its id. Any other columns a
   mean 7. Nothing else is allowed, not even surrounding spaces.
 - Ticks are one or more choices joined by `;`, as in `car;bus`, in any order and each only once.
 
+If the sheet has a code where no answer was given, name it with `--missing CODE`, as in `--missing NA`,
+`--missing -99` or `--missing=-99`. The code can't be blank.
+- A question's cell that's exactly the code is read as blank, even under free text. So it's `skipped`,
+  `stopped` or `not_asked`, and is never stranded. With `NA`, the cells `na` and `car;NA` are read as
+  usual, and so is `-99.0` with `-99`.
+- The exception is a question that *offers* the code: as a choice, as ticks or as a number in its
+  range. Someone may really have given that answer, so there it stays one, and a warning on standard
+  error names the question. A skip that's coded there counts as that answer too, so export again with
+  a code that no question offers.
+- Other columns are copied, code and all, and a row with the code in it is never dropped as empty.
+- The report gets a line after "Other columns", such as `Missing code "NA": 12 cells read as blank`.
+  It counts the cells on the path and off it.
+
 Before you convert:
 - List a write-in column, such as `mode_other`, as a question. Otherwise it's copied unchanged, and an
   answer that's stranded there isn't reported.
@@ -113,9 +126,12 @@ Proved for every conversion that succeeds, from the text of the inputs to the te
 - The new sheet has a row for each old one that isn't blank, in order. Under each question it has the
   answer and the status that the table above gives, so an answer on the path is unchanged and a
   stranded one is left out. The other columns are copied unchanged.
+- With a missing code, a question's cell is read as an empty one just when it's exactly the code and
+  the question doesn't offer it. So it gets an empty cell's status, and is never stranded. The report
+  has the line for the code, made from the number of those cells. With no code, no cell is changed.
 - The report has a line with the id of each question that gets `"never"`, and one with the respondent,
   question and answer of each stranded answer. It has only six other lines, for its summary and
-  headings.
+  headings, or seven with a missing code.
 - Changing what's stranded never changes which questions count as asked.
 
 It's also proved that a questionnaire whose JSON has the right fields is accepted exactly when its ids,
@@ -136,6 +152,7 @@ with choices or free text, every way through three of any kind, and every answer
 in surveys of up to 12, with shuffled columns and awkward text.
 - That `show_in_words` says what `show` does. The tests read the words back, and compare the two.
 - The report's wording and layout, its counts, its row numbers and its list of other columns.
+- That the code given to `--missing` is the one that's used, and which questions get a warning.
 - That a valid sheet of responses is accepted, that damaged input causes no panic, and the messages
   and the other exit codes.
 - That conditions are simplified: a question on every path gets `always`, and no test, range or
