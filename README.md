@@ -113,10 +113,9 @@ skipping each optional question on their path.
 
 ## What's proved and what's tested
 Proved for every conversion that succeeds, from the text of the inputs to the text of the outputs:
-- The same answers lead through the same questions, in the same order, by the `jumps`, `rules`,
-  `if_skipped` and `next` that you wrote as by the `show` that's written out. That includes every
-  number however it's spelled, every set of ticks in any order, rules that overlap, and someone who
-  stops partway or has stranded answers.
+- The same answers lead through the same questions, in the same order, in the old questionnaire and
+  the new one. That includes every number however it's spelled, every set of ticks in any order, rules
+  that overlap, and someone who stops partway or has stranded answers.
 - The title is kept, and so are each question's wording, its choices or range, and whether it's
   tick-all or required.
 - A `show` only mentions earlier questions.
@@ -126,40 +125,46 @@ Proved for every conversion that succeeds, from the text of the inputs to the te
 - The new sheet has a row for each old one that isn't blank, in order. Under each question it has the
   answer and the status that the table above gives, so an answer on the path is unchanged and a
   stranded one is left out. The other columns are copied unchanged.
-- With a missing code, a question's cell is read as an empty one just when it's exactly the code and
-  the question doesn't offer it. So it gets an empty cell's status, and is never stranded. The report
-  has the line for the code, made from the number of those cells. With no code, no cell is changed.
+- A cell that's exactly the missing code gets an empty cell's status and is never stranded, unless its
+  question offers the code as an answer. Every other cell is read as it would be with no code.
 - The report has a line with the id of each question that gets `"never"`, and one with the respondent,
-  question and answer of each stranded answer. It has only six other lines, for its summary and
-  headings, or seven with a missing code.
+  question and answer of each stranded answer. It lists no others. If there's a missing code, a line
+  names it.
 - Changing what's stranded never changes which questions count as asked.
 
-It's also proved that a questionnaire whose JSON has the right fields is accepted exactly when its ids,
-choices, ranges, rules and jumps are valid, and that nothing is saved until both inputs have been
-converted. After that, the exit code is 0 just when the save succeeds, and the save is never told
-that it may replace a folder.
+Also proved:
+- Once a questionnaire's JSON has been read, it's accepted exactly when its ids, choices, ranges, rules
+  and jumps are valid.
+- Nothing is saved until both inputs have been converted. After that, the exit code is 0 exactly when
+  the step that saves reports no failure. What that step does on disk is only tested.
 
 Where the proofs stop:
 - They take the two tools to work as this page says, which src/tools.stet spells out. Nothing has been
   tried against a real survey tool.
 - They rely on the claims of Stet's JSON and CSV libraries for what a text means.
-- They read the JSON by the program's own names for its fields, so they'd still hold if `when` and
-  `unless` were written the wrong way round. That the names are this page's is only tested.
+- They use the program's own names and defaults for the JSON's fields. So they'd still hold if `when`
+  and `unless` were swapped, or if leaving out `required` meant true. That the names and defaults are
+  this page's is only tested.
 - They say nothing of a run that panics or runs out of memory.
 
-Only tested, mostly against a separate model of both tools. That tries every row for five questions
-with choices or free text, every way through three of any kind, and every answer that can be reached
-in surveys of up to 12, with shuffled columns and awkward text.
+The rest is only tested:
 - That `show_in_words` says what `show` does. The tests read the words back, and compare the two.
-- The report's wording and layout, its counts, its row numbers and its list of other columns.
+- The report's wording and layout, its row numbers, its list of other columns, and the counts that it
+  shows, including that of cells read as blank. Printing it is only tested too.
 - That the code given to `--missing` is the one that's used, and which questions get a warning.
-- That a valid sheet of responses is accepted, that damaged input causes no panic, and the messages
-  and the other exit codes.
+- That a valid questionnaire's JSON is read, and that a valid sheet is accepted.
+- That damaged input causes no panic, and the messages and the other exit codes.
 - That conditions are simplified: a question on every path gets `always`, and no test, range or
   choice can be dropped from a condition. It isn't always the shortest of all possible formulas.
 - That ranges ascend and are joined, and that lists of ticks follow the order of `choices`.
 - Reading the inputs from disk, and saving each output under its own name. That includes that a crash
-  or a failing disk leaves all the files or none, and that nothing is overwritten.
+  or a failing disk leaves all the files or none, that a failed save is reported, and that nothing is
+  overwritten.
+
+Most of those tests compare the program with a separate model of both tools. They try every row for
+five questions with choices or free text, and every way through three questions of any kind. In
+surveys of up to 12 questions, they try every answer that can be reached, with shuffled columns and
+awkward text.
 
 Checked on every run: it can reach only its two inputs, the `--out` folder, and the private folder
 beside it in which that's built.
