@@ -47,3 +47,45 @@ none of them, but README.md read as if they were ruled out:
 - A valid questionnaire of over 100 bytes is refused as its JSON is read.
 - The report prints half the number of coded cells.
 - A question that leaves out `required` is taken to be required.
+
+## 2027-01-07, a second review, at 277e5c4
+**No bug found.** I looked where the review above didn't.
+
+### What I tried
+- The wording and simplifying of conditions, on 4,000 random surveys of up to 6 questions of every
+  kind, with ids and choices that resemble the words of a condition. Against every allowed way through,
+  all 6,631 conditions were right, `show_in_words` read back as `show`, and no test, range, choice or
+  skip could be dropped. Ranges were joined, and choices were in order.
+- The tickets' promises that nothing else changes. On 3,000 random conversions without `--missing`,
+  every file, message and exit code matched the build from before that option (16c4246), and the
+  release build. The build from before numbers and ticks (7635d60) gave the same files for each of the
+  1,500 without those that it could convert. The 16 given cases pass.
+- Row numbers after empty lines and cells of several lines, stray quotes, NULs, UTF-16, Latin-1,
+  semicolons, joined exports, and 55 questionnaires with nulls, wrong types, huge numbers or odd escapes.
+- About 50 odd paths and command lines, a group's shared folder, three umasks, and a link or a user's
+  own folder named `.partial-tree-of-NAME`. Nothing of the user's was removed or overwritten.
+- Size, in other shapes. A new sheet of 4.6 GB came out whole, in 41 s. Each of these took under a
+  second: 20,000 questions, an exit at each of 2,000 questions, and 500,000 refused rows. The worst was
+  1,000 tick rules that alternately end the survey, before 200 questions: 16 s, for 808 MB of JSON.
+
+### For the owner to decide
+The four cases above are still open. These are new, and the likeliest to hurt comes first.
+
+1. **A second row of headings can be counted as a person.** Some tools export the questions' wording
+   under the ids, and joining two exports repeats the header. With the free-text questions `a` and `b`,
+   the rows `id,a,b`, `p1,x,y`, `id,a,b` and `p2,x,y` give "3 responses" and exit 0, and the respondent
+   `id` has answered both. It's refused only if a heading isn't an allowed answer to a question on that
+   row's path. Should README.md say to remove such rows, or a repeated header be refused?
+2. **Two rows with one name both count, with no warning.** NOTES.md allows that. But if the old tool
+   adds a row when someone comes back and changes path, as in `ann,y,cook,` and then `ann,n,,`, where
+   `n` jumps past the second question, the abandoned `cook` is `answered`, and nothing is reported as
+   stranded. Should the report list repeated names?
+3. **The printed report isn't always a copy of report.txt.** A direction mark, as in Hebrew or Arabic
+   text, or a control character from U+007F to U+009F, is printed as `�`, which no page says. The saved
+   report keeps it unescaped, so no answer is lost, but showing that file in a terminal passes it on.
+4. **Two refusals go a little against NOTES.md's wording.** Each exits with 1, and saves nothing.
+   - "Rows whose cells are all blank" are dropped only below the header. With `,,,` above `id,a,b,c`, as
+     a spreadsheet saves an empty top row, the message is `there's no column for the question "a"`.
+   - "A mistake in a `number` or in `rules` names its question", but a repeated field gives only its
+     position. The rule `{"to": 3, "to": 4, "jump": "end"}` gives
+     `"questions[0].rules[0].to": appears twice`.
