@@ -705,3 +705,18 @@ test "a question that offers the missing code keeps it as an answer, with a warn
     ) == true
   })
 }
+
+const free_text = `{"questions": [{"id": "a", "text": "A?"}, {"id": "b", "text": "B?"}]}`
+
+test "a row that repeats the header is refused" with scenarios {
+  (responses, row) = each(
+    ("id,a,b\np1,x,y\nid,a,b\np2,x,y\n", 3),
+    ("\u{feff}id,a,b\np1,x,y\np2,x,\n\u{feff}id,a,b\np3,x,y\n", 4),
+    ("\u{feff}\"id\",\"a\",\"b\"\r\np1,x,y\r\n\u{feff}\"id\",\"a\",\"b\"\r\np2,x,y\r\n", 3),
+  )
+  with_example(() => {
+    write_file("q.json", free_text)
+    write_file("r.csv", responses)
+    expect_refusal(command, 1, "r.csv: row {row} repeats the header")
+  })
+}
