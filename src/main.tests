@@ -720,3 +720,28 @@ test "a row that repeats the header is refused" with scenarios {
     expect_refusal(command, 1, "r.csv: row {row} repeats the header")
   })
 }
+
+fn refusals(sample: Sample, responses: Str) -> List<Text> {
+  _ = convert(json.encode(sample.survey), responses, sample.code) catch InvalidResponses(e) {
+    return e.messages
+  }
+
+  []
+}
+
+test "wherever exports are joined, each later header is named, and nothing else is" (seed: u64) {
+  sample = samples.coded(seed)
+  (responses, rows) = sample.joined_exports(seed)
+  expect refusals(sample, responses) == rows.map(row => "row {row} repeats the header")
+}
+
+test "a row that differs from the header in any cell is a response" {
+  var cells: List<Text> = ["id", "a", "note", "b"]
+  at = each(0..4)
+  cells[at] = each("", "x", cells[at].upper_ascii(), " {cells[at]}", "{cells[at]}\u{feff}")
+  expect convert(free_text, "id,a,note,b\n{cells.join(",")}\n").report.contains(" 1 response.")
+}
+
+test "a byte-order mark is ignored only at the start of a row" {
+  expect convert(free_text, "id,a,b\nid,\u{feff}a,b\n").report.contains(" 1 response.")
+}

@@ -26,9 +26,9 @@ pub fn Sample.cell(self, person: Size, heading: Str) -> Text {
   "{heading}{person}"
 }
 
-fn csv_line(cells: [Text]) -> Text {
+fn csv_line(cells: [Text], quotes_all: Bool = false) -> Text {
   cells
-      .map(cell => if cell.bytes.any(byte => byte is '"' | ',' | '\r' | '\n') {
+      .map(cell => if quotes_all or cell.bytes.any(byte => byte is '"' | ',' | '\r' | '\n') {
         "\"" + cell.replace("\"", "\"\"") + "\""
       } else {
         copy cell
@@ -37,10 +37,29 @@ fn csv_line(cells: [Text]) -> Text {
     + "\n"
 }
 
-pub fn Sample.sheet(self) -> Text {
-  var text = csv_line(@header)
-  for person in 0..@rows.size { text.add(csv_line(@header.map(name => @cell(person, name)))) }
-  text
+fn Sample.lines(self) -> List<Text> {
+  var lines: List<Text> = [csv_line(@header)]
+  for person in 0..@rows.size {
+    lines.push(csv_line(@header.map(name => @cell(person, name))))
+  }
+
+  lines
+}
+
+pub fn Sample.sheet(self) -> Text { @lines().join("") }
+
+// The same people in several exports that are joined, and the numbers of the rows where the later
+// ones start. An export may have nobody in it, a byte-order mark, and quotes around its headings.
+pub fn Sample.joined_exports(self, seed: u64) -> (Text, List<Int>) {
+  var rng = random.new(seed), lines = @lines()
+  var starts = List.filled_by(1 + rng.below(3), _ => 1 + rng.below(lines.size)).sorted()
+  for earlier, edit start in starts {
+    start += earlier
+    mark = if rng.below(2) == 0 { "\u{feff}" } else { "" }
+    lines.insert(start, mark + csv_line(@header, quotes_all: rng.below(2) == 0))
+  }
+
+  (lines.join(""), starts.map(start => start + 1))
 }
 
 // How many questions forward a jump goes. One that passes the last question goes to the end.

@@ -312,6 +312,11 @@ pub fn convert(survey: Questionnaire, source: Str, code: Code? = none) -> Conver
   // No question's answers are read as blank for want of a column, or lost in a second one.
   claim if succeeds { has_one_column_each(survey, result.old_header) }
 
+  // The header is never counted as a response.
+  claim if succeeds {
+    every row in filled_rows(result.old_rows) { not is_header_again(result.old_header, row) }
+  }
+
   // Each row that isn't blank is carried across, with just the answers that are on its path.
   claim if succeeds {
     are_new_rows(survey, code, result.old_header, filled_rows(result.old_rows), result.new_rows)

@@ -6,6 +6,14 @@ pub spec fn is_sheet(source: Str, header: List<Text>, rows: [List<Text>]) -> Boo
   csv.has_same_cells([header] + rows, csv.table_of(csv.without_bom(source, true), ','))
 }
 
+// Whether each cell is its column's heading, but for a byte-order mark at the start of either row.
+pub spec fn is_header_again(header: [Text], row: [Text]) -> Bool {
+  row.size == header.size and every at, cell in row {
+    cell == header[at]
+      or (at == 0 and (cell == "\u{feff}" + header[0] or header[0] == "\u{feff}" + cell))
+  }
+}
+
 pub spec fn cell_at(row: [Text], column: Int) -> Text { row.get(column) else "" }
 
 pub spec fn has_one_column_each(survey: Questionnaire, header: [Text]) -> Bool {
