@@ -26,6 +26,7 @@
     and is never reported as stranded.
 11. Without `--missing`, no text is taken for a code, and no file or message mentions one, apart from
     the help and its hint for a mistyped option.
+12. A row that repeats the header is never counted as a response, and a refused run saves nothing.
 
 ## Other rules that a user would notice
 - A cell that holds only whitespace, of any kind, is blank. A choice or a tick has to match exactly,
@@ -52,7 +53,10 @@
 - The outputs get the usual permissions for new files, even if the old sheet was private.
 - Every question needs a column, even an unreachable one. Empty lines are dropped, and so are rows
   whose cells are all blank. Any row with too few or too many cells is refused, even a line of spaces.
-- Respondents' names needn't be unique. The report also gives the row, as a spreadsheet numbers it.
+- A row that repeats the header is named just for that, and not for its answers. One byte-order mark
+  is ignored at the start of either row, even before a quote. In a sheet that isn't valid CSV, such
+  rows are named as far as the damage.
+- Rows are numbered as a spreadsheet numbers them.
 - Columns that aren't questions come first in the new sheet. They're never checked for stranded
   answers, so the report lists them.
 - A question's id can't be blank, repeated or `end`, and a choice can't be blank or repeated. A field

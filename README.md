@@ -52,6 +52,8 @@ respondent, and each question has a column headed by its id. Any other columns a
 - A number is an optional minus, digits, and optionally a point followed by zeros, so `007` and `7.0`
   mean 7. Nothing else is allowed, not even surrounding spaces.
 - Ticks are one or more choices joined by `;`, as in `car;bus`, in any order and each only once.
+- A row in which every cell is exactly its column's heading is refused, even after a byte-order mark.
+  Joining two exports leaves such a row. Each one is named by its number.
 
 If the sheet has a code where no answer was given, name it with `--missing CODE`, as in `--missing NA`,
 `--missing -99` or `--missing=-99`. The code can't be blank.
@@ -67,6 +69,9 @@ If the sheet has a code where no answer was given, name it with `--missing CODE`
   It counts the cells on the path and off it.
 
 Before you convert:
+- Remove any other extra headings, such as a row of the questions' wording. They can't be told from
+  answers.
+- Remove any row that a later one replaced. Two rows with one name are two responses.
 - List a write-in column, such as `mode_other`, as a question. Otherwise it's copied unchanged, and an
   answer that's stranded there isn't reported.
 - Take `required` off a question that was added, or made required, mid-survey. Otherwise the earlier
@@ -122,6 +127,7 @@ Proved for every conversion that succeeds, from the text of the inputs to the te
 - A question gets `"never"` exactly when no allowed answers lead to it.
 - The old sheet had just one column for each question, and each answer on a path was one that its
   question allows.
+- No row that's counted as a response repeats the header.
 - The new sheet has a row for each old one that isn't blank, in order. Under each question it has the
   answer and the status that the table above gives, so an answer on the path is unchanged and a
   stranded one is left out. The other columns are copied unchanged.

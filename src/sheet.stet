@@ -189,10 +189,47 @@ fn refusal(question: Question, answer: Str) -> Text {
   "{json.quote(answer)} isn't {allowed} the question {json.quote(question.id)}"
 }
 
+// Joining two exports leaves such a row, often with the second one's byte-order mark.
+fn repeats_header(header: [Text], row: [Text]) -> Bool {
+  claim result == is_header_again(header, row)
+
+  row.size == header.size and every at, cell in row {
+    cell == header[at] or (at == 0 and (is_marked(cell, header[0]) or is_marked(header[0], cell)))
+  }
+}
+
+fn is_marked(cell: Str, plain: Str) -> Bool { cell.strip_prefix("\u{feff}") == plain }
+
+fn repeat_message(row: Size) -> Text { "row {row} repeats the header" }
+
+// Names each repeated header in a sheet that isn't valid CSV, as far as it can be read, and then
+// the fault. Such a row may be the fault itself, since a byte-order mark can't come before a quote.
+fn explain_damage(source: Str, first_fault: csv.ParseError) -> InvalidResponses {
+  unmarked = source.replace("\n\u{feff}\"", "\n\"")
+  var messages = List<Text>(), fault: csv.ParseError? = first_fault
+  {
+    var reader = csv.named_reader(unmarked, ',')
+    while reader.next() {
+      if not repeats_header(reader.names, reader.row) { continue }
+      messages.push(repeat_message(reader.row_number))
+      if reader.line == first_fault.line { fault = none }
+    }
+  } catch e {
+    fault = fault else e
+  }
+
+  if fault is some(e) { messages.push("{e}") }
+  InvalidResponses { messages }
+}
+
 fn convert_rows(survey: Questionnaire, source: Str, code: Code?) -> Converted {
   proved require have_own_columns(survey.questions)
   claim if succeeds { is_sheet(source, result.old_header, result.old_rows) }
   claim if succeeds { has_one_column_each(survey, result.old_header) }
+  claim if succeeds {
+    every row in filled_rows(result.old_rows) { not is_header_again(result.old_header, row) }
+  }
+
   claim if succeeds {
     csv.is_written_table(result.sheet, [result.new_header] + result.new_rows, ',', false)
   }
@@ -232,6 +269,10 @@ fn convert_rows(survey: Questionnaire, source: Str, code: Code?) -> Converted {
     invariant has_written(writer, [top] + new_rows)
     invariant if problems.is_empty() {
       are_new_rows(survey, code, header, filled_rows(rows), new_rows)
+    }
+
+    invariant if problems.is_empty() {
+      every row in filled_rows(rows) { not is_header_again(header, row) }
     }
 
     // The count covers every row so far, even a refused one.
@@ -274,6 +315,11 @@ fn convert_rows(survey: Questionnaire, source: Str, code: Code?) -> Converted {
     prove cells == written_in(survey, header, reader.row)
     converted.missing_count += missing.clear(survey.questions, code, edit cells)
     prove cells == cells_in(survey, code, header, reader.row)
+    if repeats_header(reader.names, reader.row) {
+      problems.push(repeat_message(row))
+      continue
+    }
+
     entries = response.classify(survey, cells) catch e {
       problems.push("row {row}: {refusal(survey.questions[e.question], cells[e.question])}")
       continue
@@ -332,5 +378,5 @@ pub fn convert(survey: Questionnaire, source: Str, code: Code? = none) -> Conver
     result.missing_count == all_missing(survey, code, result.old_header, result.old_rows)
   }
 
-  convert_rows(survey, source, code) catch csv.ParseError(e) { fail invalid("{e}") }
+  convert_rows(survey, source, code) catch csv.ParseError(e) { fail explain_damage(source, e) }
 }

@@ -88,6 +88,29 @@ test "damaged CSV is refused" {
   expect refusals("id,car,make\n1,no,\"a") == ["a quote isn't closed, on line 2"]
 }
 
+test "a repeated header is named along with the sheet's other faults" {
+  expect refusals("id,car,make\n1,Yes,\nid,car,make\n")
+    == [`row 2: "Yes" isn't a choice of the question "car"`, "row 3 repeats the header"]
+  expect refusals("id,car,make\n{each("id", "\u{feff}\"id\"")},car,make\n1,no\n") == [
+    "row 2 repeats the header",
+    "a row has a different number of cells than the header, on line 3",
+  ]
+}
+
+test "a header that kept its byte-order mark is repeated with it or without" {
+  expect refusals("\n\u{feff}id,car,make\n{each("", "\u{feff}")}id,car,make\n")
+    == ["row 3 repeats the header"]
+}
+
+test "a byte-order mark before any other quote is damage, and one inside quotes is kept" {
+  expect refusals("id,car,make\n\u{feff}\"1\",no,\n") == [
+    "an unquoted cell contains a quote, on line 2"
+      + " (put the whole cell in quotes, and double any quote inside it)",
+  ]
+  expect converted("id,car,make\n1,yes,\"a\n\u{feff}\"\n").sheet
+    == header + "1,yes,answered,\"a\n\u{feff}\",answered\n"
+}
+
 fn with_code(source: Str, code: Code) -> Converted {
   convert(questionnaire.parse(cars), source, code)
 }
