@@ -745,3 +745,13 @@ test "a row that differs from the header in any cell is a response" {
 test "a byte-order mark is ignored only at the start of a row" {
   expect convert(free_text, "id,a,b\nid,\u{feff}a,b\n").report.contains(" 1 response.")
 }
+
+const missing_twice = "--missing: can be given only once (see --help)"
+
+test "a second missing code is a wrong command line" with scenarios {
+  with_example(() => {
+    write_file("q.json", free_text)
+    write_file("r.csv", "id,a,b\nann,NA,-99\n")
+    expect_refusal("{command} --missing NA --missing=-99", 2, missing_twice)
+  })
+}
