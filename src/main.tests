@@ -755,3 +755,21 @@ test "a second missing code is a wrong command line" with scenarios {
     expect_refusal("{command} --missing NA --missing=-99", 2, missing_twice)
   })
 }
+
+test "no missing code is dropped, in any form or place, even if it's the same" with scenarios {
+  forms = ["--missing NA", "--missing=NA", "--missing -99"]
+  (first, second) = (forms[each(0..3)], forms[each(0..3)])
+  arguments = each(
+    "{command} {first} {second}",
+    "{first} {command} {second}",
+    "q.json {first} r.csv {second} -o new {first}",
+  )
+  with_example(() => expect_refusal(arguments, 2, missing_twice))
+}
+
+test "the last --out still counts" with scenarios {
+  with_example(() => {
+    expect run_command("--out first {command} --missing NA").exit_code == 0
+    expect read_file("first/report.txt") is none and read_file("new/report.txt") is not none
+  })
+}
