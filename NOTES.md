@@ -36,8 +36,8 @@
   stranded, and gets one line however many ticks it holds.
 - A missing code of only whitespace is blank too, and is refused. Any other is compared as it's given,
   spaces and all, with the cell after its CSV quotes are taken off.
-- A code that starts with a dash, and isn't a number or just `-`, is given as in `--missing=-NA`. If
-  `--missing` is given twice, the last counts, as with `--out`.
+- A code that starts with a dash, and isn't a number or just `-`, is given as in `--missing=-NA`.
+- If `--out` is given twice, the last counts.
 - In an answer, a point needs a zero after it, so `7.` is refused. `-0` means 0.
 - In the questionnaire, `min`, `max`, `from` and `to` are written without a point, an exponent or
   quotes. A mistake in a `number` or in `rules` names its question.

@@ -56,7 +56,8 @@ respondent, and each question has a column headed by its id. Any other columns a
   Joining two exports leaves such a row. Each one is named by its number.
 
 If the sheet has a code where no answer was given, name it with `--missing CODE`, as in `--missing NA`,
-`--missing -99` or `--missing=-99`. The code can't be blank.
+`--missing -99` or `--missing=-99`. The code can't be blank, and giving `--missing` more than once is
+a wrong command line.
 - A question's cell that's exactly the code is read as blank, even under free text. So it's `skipped`,
   `stopped` or `not_asked`, and is never stranded. With `NA`, the cells `na` and `car;NA` are read as
   usual, and so is `-99.0` with `-99`.

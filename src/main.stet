@@ -28,6 +28,25 @@ Options is cli.Cli {
   missing as "--missing CODE"
 }
 
+// Of a repeated option, `cli.read` keeps the last. Its `reject_repeats` would refuse a second --out
+// too, and with a list the help would say that --missing can be repeated.
+fn read_options() -> Options {
+  options = cli.read<Options>("survey-jumps")
+
+  // `cli.read` has refused any value that looks like an option, so up to `--` these are all names.
+  var code_count = 0
+  for argument in Env.args() {
+    if argument == "--" { break }
+    if argument == "--missing" or argument.starts_with("--missing=") { code_count += 1 }
+  }
+
+  if code_count > 1 {
+    fail cli.invalid("survey-jumps", "--missing was given more than once")
+  }
+
+  options
+}
+
 // Files are written only as one whole folder, and only after both inputs have been converted.
 claim never uses files except [
   io.read_text,
@@ -166,7 +185,7 @@ fn main() -> u8 {
   // If any other way of printing fails, the runtime chooses the exit code.
   claim never uses Stdout except [io.write_stdout, cli.read, cli.report]
 
-  options = cli.read<Options>("survey-jumps") catch e { return cli.report(e) }
+  options = read_options() catch e { return cli.report(e) }
   outputs = convert(
     io.read_text(options.questionnaire.path()),
     io.read_text(options.responses.path()),

@@ -645,12 +645,7 @@ test "a blank missing code is a wrong command line" with scenarios {
 }
 
 test "the example converts alike with a code in its empty cells" with scenarios {
-  (option, code) = each(
-    ("--missing NA", "NA"),
-    ("--missing -", "-"),
-    ("--missing=-NA", "-NA"),
-    ("--missing x --missing NA", "NA"),
-  )
+  (option, code) = each(("--missing NA", "NA"), ("--missing -", "-"), ("--missing=-NA", "-NA"))
   plain = convert(example_questions.utf8_lossy(), example_responses.utf8_lossy())
   var coded = ""
   for row in csv.rows(example_responses.utf8_lossy(), ',') {
@@ -746,7 +741,7 @@ test "a byte-order mark is ignored only at the start of a row" {
   expect convert(free_text, "id,a,b\nid,\u{feff}a,b\n").report.contains(" 1 response.")
 }
 
-const missing_twice = "--missing: can be given only once (see --help)"
+const missing_twice = "--missing was given more than once (see --help)"
 
 test "a second missing code is a wrong command line" with scenarios {
   with_example(() => {
@@ -771,5 +766,17 @@ test "the last --out still counts" with scenarios {
   with_example(() => {
     expect run_command("--out first {command} --missing NA").exit_code == 0
     expect read_file("first/report.txt") is none and read_file("new/report.txt") is not none
+  })
+}
+
+test "a code or a file that's spelled like --missing isn't a second one" with scenarios {
+  with_example(() => {
+    write_file("--missing", example_responses)
+    arguments = each(
+      "{command} --missing=--missing",
+      "q.json r.csv --out=--missing=new --missing NA",
+      "--missing NA -o new -- q.json --missing",
+    )
+    expect run_command(arguments).exit_code == 0
   })
 }
