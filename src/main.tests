@@ -780,3 +780,66 @@ test "a code or a file that's spelled like --missing isn't a second one" with sc
     expect run_command(arguments).exit_code == 0
   })
 }
+
+// `code` is offered by the questions in `warned`.
+fn expect_kept(questions: Str, responses: Str, code: Str, report: Str, warned: [Str]) {
+  reason = "\"{code}\" is one of its answers, so it isn't read as blank there"
+  warnings = warned.map(id => "survey-jumps: q.json: question \"{id}\": {reason}\n").join("")
+  with_example(() => {
+    write_file("q.json", questions)
+    write_file("r.csv", responses)
+    expect run_command("{command} --missing {code}")
+      == CommandResult { stdout: report, stderr: warnings }
+    expect read_file("new/report.txt") == report
+  })
+}
+
+test "the saved report says where the code was kept as an answer" with scenarios {
+  questions = `
+    {"questions": [
+      {"id": "age", "text": "Age?", "number": {"min": 0, "max": 120},
+       "rules": [{"from": 65, "jump": "pension"}]},
+      {"id": "job", "text": "Job?", "next": "end"},
+      {"id": "pension", "text": "Pension?"}
+    ]}
+    `
+  report = """
+    Converted 3 questions and 1 response.
+    Other columns, copied unchanged: "id"
+    Missing code "99": 1 cell read as blank
+    Code kept as an answer to "age": 1 cell
+
+    Unreachable questions: none
+
+    Stranded answers: 1
+      row 2, respondent "ann", question "job": "cook"
+
+    """
+  expect_kept(questions, "id,age,job,pension\nann,99,cook,99\n", "99", report, ["age"])
+}
+
+test "a kept code is counted on the path and off it, in the questionnaire's order" with scenarios {
+  questions = `
+    {"questions": [
+      {"id": "works", "text": "Do you work?", "choices": ["yes", "no"], "jumps": {"no": "end"}},
+      {"id": "region", "text": "Where?", "choices": ["EU", "NA"]},
+      {"id": "markets", "text": "Which markets?", "choices": ["EU", "NA"], "tick_all": true},
+      {"id": "role", "text": "Your role?"}
+    ]}
+    `
+  responses = "id,markets,role,region,works\nann,EU;NA,NA,NA,yes\nbo,,NA,NA,no\n"
+  report = """
+    Converted 4 questions and 2 responses.
+    Other columns, copied unchanged: "id"
+    Missing code "NA": 2 cells read as blank
+    Code kept as an answer to "region": 2 cells
+    Code kept as an answer to "markets": 0 cells
+
+    Unreachable questions: none
+
+    Stranded answers: 1
+      row 3, respondent "bo", question "region": "NA"
+
+    """
+  expect_kept(questions, responses, "NA", report, ["region", "markets"])
+}
