@@ -208,6 +208,18 @@ fn expected_missing_line(sample: Sample) -> Text {
   "Missing code {json.quote(code)}: {count.with_noun("cell", "cells")} read as blank\n"
 }
 
+fn expected_kept_lines(sample: Sample) -> Text {
+  code = sample.code else return ""
+  var lines = ""
+  for at, question in sample.survey.questions {
+    if not question.offers(code) { continue }
+    count = sample.rows.count(cells => cells[at] == code).with_noun("cell", "cells")
+    lines.add("Code kept as an answer to {json.quote(question.id)}: {count}\n")
+  }
+
+  lines
+}
+
 fn expected_report(sample: Sample, paths: [List<Text>]) -> Text {
   questions = sample.survey.questions
   unreachable = questions
@@ -228,6 +240,7 @@ fn expected_report(sample: Sample, paths: [List<Text>]) -> Text {
     + " and {paths.size.with_noun("response", "responses")}.\n"
     + "Other columns, copied unchanged: {others.join(", ")}\n"
     + expected_missing_line(sample)
+    + expected_kept_lines(sample)
     + "\nUnreachable questions: {counted(unreachable)}"
     + "\nStranded answers: {counted(stranded)}"
 }
