@@ -1,12 +1,7 @@
 # Notes
 
 ## Open questions about the spec
-- **What if the missing code is also one of a question's own answers,** such as `NA` where that's a
-  choice, or `-99` in a range of -100 to 100? The sheet can't say which was meant, and reading it as
-  blank would lose real answers, against rules 3 and 5. So under that question it stays an answer, as
-  without `--missing`, and a warning names the question. The cost is that a skip there still comes out
-  as `answered`, and follows that answer's jump, and that the code is reported as stranded off the
-  path. The alternatives are to refuse such a sheet, or to read it as blank anyway.
+None.
 
 ## What must always hold
 1. The same answers lead through the same questions, in the same order, in both versions. That goes
@@ -27,6 +22,8 @@
 11. Without `--missing`, no text is taken for a code, and no file or message mentions one, apart from
     the help and its hint for a mistyped option.
 12. A row that repeats the header is never counted as a response, and a refused run saves nothing.
+13. The missing code stays an answer under a question that offers it. The saved report names every
+    such question, and no other in that way.
 
 ## Other rules that a user would notice
 - A cell that holds only whitespace, of any kind, is blank. A choice or a tick has to match exactly,

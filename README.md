@@ -67,7 +67,9 @@ a wrong command line.
   a code that no question offers.
 - Other columns are copied, code and all, and a row with the code in it is never dropped as empty.
 - The report gets a line after "Other columns", such as `Missing code "NA": 12 cells read as blank`.
-  It counts the cells on the path and off it.
+  After that, each question that offers the code gets one, in the questionnaire's order, such as
+  `Code kept as an answer to "age": 1 cell`. It's there even for `0 cells`. Both lines count the cells
+  that are exactly the code, on the path and off it.
 
 Before you convert:
 - Remove any other extra headings, such as a row of the questions' wording. They can't be told from

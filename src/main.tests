@@ -691,6 +691,8 @@ test "a question that offers the missing code keeps it as an answer, with a warn
     Converted 3 questions and 2 responses.
     Other columns, copied unchanged: "id"
     Missing code "NA": 1 cell read as blank
+    Code kept as an answer to "region": 1 cell
+    Code kept as an answer to "trips": 2 cells
 
     Unreachable questions: none
 

@@ -11,6 +11,11 @@ pub spec fn is_missing(question: Question, code: Code?, cell: Text) -> Bool {
   code is some(text) and cell == text and not is_own_answer(question, cell)
 }
 
+// Whether this cell is the code, under a question where that stays an answer.
+pub spec fn is_kept(question: Question, code: Code?, cell: Text) -> Bool {
+  code is some(text) and cell == text and is_own_answer(question, cell)
+}
+
 // Whether the question offers this answer, as a choice, as ticks or as a number in its range.
 pub spec fn is_own_answer(question: Question, cell: Text) -> Bool {
   question.kind is not :free_text and is_allowed(question, cell)
@@ -27,13 +32,25 @@ fn offers(question: Question, code: Code) -> Bool {
   }
 }
 
-// Names each question under which the code can't be told from an answer.
+// Returns the positions of the questions under which the code can't be told from an answer.
+pub fn offered_at(questions: [Question], code: Code) -> List<Size> {
+  claim every at in result { at < questions.size }
+  claim every at, question in questions { result.has(at) == is_own_answer(question, code) }
+  claim every later in 1..result.size { result[later - 1] < result[later] }
+
+  var positions = List<Size>()
+  for at, question in questions {
+    if offers(question, code) { positions.push(at) }
+  }
+
+  positions
+}
+
+// Names each of those questions.
 pub fn warnings(questions: [Question], code: Code?) -> List<Text> {
   text = code else return []
   reason = "{json.quote(text)} is one of its answers, so it isn't read as blank there"
-  questions
-    .filter(question => offers(question, text))
-    .map(question => "question {json.quote(question.id)}: {reason}")
+  offered_at(questions, text).map(at => "question {json.quote(questions[at].id)}: {reason}")
 }
 
 // A cell for each question, as they're read.
@@ -55,11 +72,20 @@ pub spec fn count_in(questions: [Question], code: Code?, cells: [Text]) -> Int {
 }
 
 // Empties each cell that has the code in place of an answer, and returns how many there were. Where
-// a question offers the code, someone may really have given it, so it's left alone.
-pub fn clear(questions: [Question], code: Code?, edit cells: List<Text>) -> Int {
-  require cells.size == questions.size
+// a question offers the code, someone may really have given it, so it's left alone, and added to
+// that question's count in `kept_counts`.
+pub fn clear(
+  questions: [Question],
+  code: Code?,
+  edit cells: List<Text>,
+  edit kept_counts: List<Int>,
+) -> Int {
+  require cells.size == questions.size, kept_counts.size == questions.size
   claim cells == as_read(questions, code, old cells)
   claim result == count_in(questions, code, old cells)
+  claim kept_counts.size == questions.size and every at, cell in old cells {
+    kept_counts[at] == (old kept_counts)[at] + Int(is_kept(questions[at], code, cell))
+  }
 
   // Nothing else is changed, and no answer that a question offers is lost.
   claim if code is none { cells == old cells }
@@ -70,7 +96,10 @@ pub fn clear(questions: [Question], code: Code?, edit cells: List<Text>) -> Int 
   text = code else return 0
   var count = 0
   for at, question in questions {
-    if cells[at] == text and not offers(question, text) {
+    if cells[at] != text { continue }
+    if offers(question, text) {
+      kept_counts[at] += 1
+    } else {
       cells[at].clear()
       count += 1
     }

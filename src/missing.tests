@@ -13,9 +13,11 @@ const kinds = `
 fn blank_under(code: Code?, cell: Text) -> List<Text> {
   questions = questionnaire.parse(kinds).questions
   var cells = List.filled(questions.size, cell), ids = List<Text>()
-  count = clear(questions, code, edit cells)
+  var kept_counts = List.filled(questions.size, 0)
+  count = clear(questions, code, edit cells, edit kept_counts)
   for at, question in questions {
     if cells[at] == "" { ids.push(question.id) } else { expect cells[at] == cell }
+    expect kept_counts[at] == Int(cells[at] == code)
   }
 
   expect count == ids.size

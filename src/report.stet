@@ -31,6 +31,13 @@ pub fn missing_line(code: Code, count: Int) -> Text {
   "Missing code {json.quote(code)}: {count.with_noun("cell", "cells")} read as blank\n"
 }
 
+pub fn kept_line(question: Question, count: Int) -> Text {
+  claim line_count(result) == 1
+  claim result.contains(json.quote(question.id))
+
+  "Code kept as an answer to {json.quote(question.id)}: {count.with_noun("cell", "cells")}\n"
+}
+
 // Returns the positions of the questions to report.
 pub fn unreachable(survey: Questionnaire) -> List<Size> {
   claim every at in result { at < survey.questions.size }
@@ -72,29 +79,52 @@ fn unreachable_section(survey: Questionnaire) -> Text {
   )
 }
 
-fn summary(survey: Questionnaire, responses: Converted, code: Code?) -> Text {
-  claim line_count(result) == if code is none { 2 } else { 3 }
-  claim if code is some(text) { result.contains(missing_line(text, responses.missing_count)) }
+fn summary(survey: Questionnaire, responses: Converted) -> Text {
+  claim line_count(result) == 2
 
   questions = survey.questions.size.with_noun("question", "questions")
   people = responses.respondent_count.with_noun("response", "responses")
   others = responses.other_columns.map(name => json.quote(name)).join(", ")
-  lines = "Converted {questions} and {people}.\nOther columns, copied unchanged: {others}\n"
-  prove line_count(lines) == 2
-  if code is some(text) { lines + missing_line(text, responses.missing_count) } else { lines }
+  "Converted {questions} and {people}.\nOther columns, copied unchanged: {others}\n"
+}
+
+// Says where the code was read as blank, and where it was kept as an answer.
+fn code_lines(survey: Questionnaire, responses: Converted, code: Code) -> Text {
+  require responses.kept_counts.size == survey.questions.size
+  claim line_count(result) == 1 + missing.offered_at(survey.questions, code).size
+  claim result.contains(missing_line(code, responses.missing_count))
+  claim every at in missing.offered_at(survey.questions, code) {
+    result.contains(kept_line(survey.questions[at], responses.kept_counts[at]))
+  }
+
+  kept = missing.offered_at(survey.questions, code)
+    .map(at => kept_line(survey.questions[at], responses.kept_counts[at]))
+  proof joining_keeps_lines(kept)
+  missing_line(code, responses.missing_count) + kept.join("")
 }
 
 pub fn to_text(survey: Questionnaire, responses: Converted, code: Code? = none) -> Text {
+  require responses.kept_counts.size == survey.questions.size
   claim every at in unreachable(survey) { result.contains(unreachable_line(survey.questions[at])) }
   claim every each in responses.stranded { result.contains(stranded_line(each)) }
   claim if code is some(text) { result.contains(missing_line(text, responses.missing_count)) }
+  claim if code is some(text) {
+    every at in missing.offered_at(survey.questions, text) {
+      result.contains(kept_line(survey.questions[at], responses.kept_counts[at]))
+    }
+  }
 
-  // Nothing else is listed. The summary and the two headings take two lines each, and a code one
-  // more.
+  // Nothing else is listed. The summary and the two headings take two lines each. A code takes one,
+  // and one more for each question that offers it.
   claim line_count(result)
-    == (if code is none { 6 } else { 7 }) + unreachable(survey).size + responses.stranded.size
+    == 6
+      + (if code is some(text) { 1 + missing.offered_at(survey.questions, text).size } else { 0 })
+      + unreachable(survey).size
+      + responses.stranded.size
 
-  summary(survey, responses, code)
+  var top = summary(survey, responses)
+  if code is some(given) { top.add(code_lines(survey, responses, given)) }
+  top
     + unreachable_section(survey)
     + section("Stranded answers", responses.stranded.map(each => stranded_line(each)))
 }

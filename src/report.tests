@@ -38,3 +38,9 @@ test "the missing code is quoted, and its count has commas" {
   expect missing_line("\"n\na\"", 1200)
     == `Missing code "\"n\na\"": 1,200 cells read as blank` + "\n"
 }
+
+test "a question that keeps the code is quoted, and its count has commas" {
+  survey = questionnaire.parse(`{"questions": [{"id": "a\n", "text": ""}]}`)
+  expect kept_line(survey.questions[0], 1200)
+    == `Code kept as an answer to "a\n": 1,200 cells` + "\n"
+}

@@ -15,7 +15,8 @@ pub data Converted {
   respondent_count: Int = 0,
   other_columns: List<Text> = [],
   stranded: List<Stranded> = [],
-  missing_count: Int = 0,  // how many cells were read as blank because of the code
+  missing_count: Int = 0,       // how many cells were read as blank because of the code
+  kept_counts: List<Int> = [],  // for each question, how many cells kept the code as an answer
 
   // The cells that were read and written, for the claims to speak of.
   old_header: ProofOnly<List<Text>> = proof_only([]),
@@ -250,9 +251,17 @@ fn convert_rows(survey: Questionnaire, source: Str, code: Code?) -> Converted {
     result.missing_count == all_missing(survey, code, result.old_header, result.old_rows)
   }
 
+  claim if succeeds {
+    are_kept_counts(survey, code, result.old_header, result.old_rows, result.kept_counts)
+  }
+
   var reader = csv.named_reader(source, ',')
   columns = find_columns(survey, reader.names)
-  var converted = Converted { other_columns: columns.others.map(column => reader.names[column]) }
+  var converted = Converted {
+    other_columns: columns.others.map(column => reader.names[column]),
+    kept_counts: List.filled(survey.questions.size, 0),
+  }
+
   var writer = csv.Writer.for_programs(',', line_ending: :lf), problems = List<Text>()
   top = new_header(survey, converted.other_columns)
   writer.write_row(top)
@@ -275,8 +284,9 @@ fn convert_rows(survey: Questionnaire, source: Str, code: Code?) -> Converted {
       every row in filled_rows(rows) { not is_header_again(header, row) }
     }
 
-    // The count covers every row so far, even a refused one.
+    // The counts cover every row so far, even a refused one.
     invariant converted.missing_count == all_missing(survey, code, header, rows)
+    invariant are_kept_counts(survey, code, header, rows, converted.kept_counts)
 
     // A refused row leaves a gap in the list, but then the conversion fails.
     invariant if problems.is_empty() {
@@ -313,7 +323,12 @@ fn convert_rows(survey: Questionnaire, source: Str, code: Code?) -> Converted {
     row = reader.row_number
     var cells = columns.questions.map(column => reader.row[column])
     prove cells == written_in(survey, header, reader.row)
-    converted.missing_count += missing.clear(survey.questions, code, edit cells)
+    converted.missing_count += missing.clear(
+      survey.questions,
+      code,
+      edit cells,
+      edit converted.kept_counts,
+    )
     prove cells == cells_in(survey, code, header, reader.row)
     if repeats_header(reader.names, reader.row) {
       problems.push(repeat_message(row))
@@ -376,6 +391,11 @@ pub fn convert(survey: Questionnaire, source: Str, code: Code? = none) -> Conver
   // Each cell that's read as blank because of the code is counted, on the path or off it.
   claim if succeeds {
     result.missing_count == all_missing(survey, code, result.old_header, result.old_rows)
+  }
+
+  // So is each cell where the code is kept as an answer, under its own question.
+  claim if succeeds {
+    are_kept_counts(survey, code, result.old_header, result.old_rows, result.kept_counts)
   }
 
   convert_rows(survey, source, code) catch csv.ParseError(e) { fail explain_damage(source, e) }

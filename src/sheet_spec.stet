@@ -122,6 +122,20 @@ pub spec fn all_missing(
   rows.sum(row => missing.count_in(survey.questions, code, written_in(survey, header, row)))
 }
 
+// Whether `counts` has, for each question, how many of its cells kept the code as an answer.
+pub spec fn are_kept_counts(
+  survey: Questionnaire,
+  code: Code?,
+  header: [Text],
+  rows: [List<Text>],
+  counts: [Int],
+) -> Bool {
+  counts.size == survey.questions.size and every at, question in survey.questions {
+    counts[at]
+      == rows.count(row => missing.is_kept(question, code, written_in(survey, header, row)[at]))
+  }
+}
+
 pub spec fn unnumbered(stranded: [Stranded]) -> [(Text, Text, Text)] {
   stranded.map(each => (each.respondent, each.question, each.answer))
 }
