@@ -858,3 +858,39 @@ test "a kept code is counted on the path and off it, in the questionnaire's orde
     """
   expect_kept(questions, responses, "NA", report, ["region", "markets"])
 }
+
+const gate = `
+  {"questions": [
+    {"id": "a", "text": "A?", "choices": ["y", "n"], "jumps": {"n": "end"}},
+    {"id": "b", "text": "B?"}
+  ]}
+  `
+
+test "other columns that share a heading are all copied, each with its own cells" with scenarios {
+  responses = "id,a,Other,b,Other,id\nann,n,1,x,2,7\nann,y,Other,b,Other,id\n"
+  report = """
+    Converted 2 questions and 2 responses.
+    Other columns, copied unchanged: "id", "Other", "Other", "id"
+
+    Unreachable questions: none
+
+    Stranded answers: 1
+      row 2, respondent "ann", question "b": "x"
+
+    """
+  expect_report(gate, responses, report)
+  expect convert(gate, responses).responses == """
+    id,Other,Other,id,a,a.status,b,b.status
+    ann,1,2,7,n,answered,,not_asked
+    ann,Other,Other,id,y,answered,b,answered
+
+    """
+}
+
+test "two columns for one question are refused, and it's named" with scenarios {
+  with_example(() => {
+    write_file("q.json", free_text)
+    write_file("r.csv", "id,a,b,b\nann,x,y,z\n")
+    expect_refusal(command, 1, `r.csv: there's more than one column for the question "b"`)
+  })
+}
