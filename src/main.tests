@@ -2,6 +2,7 @@
 
 import csv
 import json
+import random
 import server/scenarios {
   CommandResult, check_all_or_nothing, check_concurrent, read_file, run_command, start_command,
   write_file,
@@ -169,17 +170,19 @@ fn check_questionnaire(written: Str, sample: Sample, paths: [List<Text>]) {
   }
 }
 
-fn other_columns(sample: Sample) -> List<Text> {
-  sample.header.filter(name => sample.survey.questions.all(question => question.id != name))
+fn other_columns(sample: Sample) -> List<Size> {
+  List
+    .filled_by(sample.header.size, column => Size(column))
+    .filter(column => sample.survey.questions.all(question => question.id != sample.header[column]))
 }
 
 fn expected_sheet(sample: Sample, paths: [List<Text>]) -> List<List<Text>> {
-  var header = other_columns(sample)
+  var header = other_columns(sample).map(column => sample.header[column])
   for question in sample.survey.questions { header.extend([question.id, "{question.id}.status"]) }
 
   var rows: List<List<Text>> = [header]
   for person, cells in sample.rows {
-    var row = other_columns(sample).map(name => sample.cell(person, name))
+    var row = other_columns(sample).map(column => sample.cell(person, column))
     for at, question in sample.survey.questions {
       if not paths[person].has(question.id) {
         row.extend(["", "not_asked"])
@@ -228,14 +231,14 @@ fn expected_report(sample: Sample, paths: [List<Text>]) -> Text {
 
   var stranded = List<Text>()
   for person, cells in sample.rows {
-    who = "row {person + 2}, respondent {json.quote(sample.cell(person, sample.header[0]))}"
+    who = "row {person + 2}, respondent {json.quote(sample.cell(person, 0))}"
     for at, question in questions {
       if paths[person].has(question.id) or cells[at].is_blank() { continue }
       stranded.push("  {who}, question {json.quote(question.id)}: {json.quote(cells[at])}\n")
     }
   }
 
-  others = other_columns(sample).map(name => json.quote(name))
+  others = other_columns(sample).map(column => json.quote(sample.header[column]))
   "Converted {questions.size.with_noun("question", "questions")}"
     + " and {paths.size.with_noun("response", "responses")}.\n"
     + "Other columns, copied unchanged: {others.join(", ")}\n"
@@ -893,4 +896,15 @@ test "two columns for one question are refused, and it's named" with scenarios {
     write_file("r.csv", "id,a,b,b\nann,x,y,z\n")
     expect_refusal(command, 1, `r.csv: there's more than one column for the question "b"`)
   })
+}
+
+test "whichever question has more columns, wherever they are, it's named once" (seed: u64) {
+  var sample = samples.awkward(seed), rng = random.new(seed)
+  question = rng.choice(sample.survey.questions) else return
+  for _ in 0..=rng.below(2) {
+    sample.header.insert(rng.below(sample.header.size + 1), question.id)
+  }
+
+  expect refusals(sample, sample.sheet())
+    == ["there's more than one column for the question {json.quote(question.id)}"]
 }

@@ -16,14 +16,15 @@ pub fn Sample.is_coded(self, person: Size, at: Size) -> Bool {
   @code is some(code) and @rows[person][at] == "" and not @survey.questions[at].offers(code)
 }
 
-// What the sheet has for this person under this heading.
-pub fn Sample.cell(self, person: Size, heading: Str) -> Text {
+// What the sheet has for this person in this column.
+pub fn Sample.cell(self, person: Size, column: Size) -> Text {
+  heading = @header[column]
   if @survey.questions.find_where(question => question.id == heading) is some(at) {
     if @code is some(code) and @is_coded(person, at) { return code }
     return @rows[person][at]
   }
 
-  "{heading}{person}"
+  "{heading}{person}/{column}"
 }
 
 fn csv_line(cells: [Text], quotes_all: Bool = false) -> Text {
@@ -40,7 +41,7 @@ fn csv_line(cells: [Text], quotes_all: Bool = false) -> Text {
 fn Sample.lines(self) -> List<Text> {
   var lines: List<Text> = [csv_line(@header)]
   for person in 0..@rows.size {
-    lines.push(csv_line(@header.map(name => @cell(person, name))))
+    lines.push(csv_line(List.filled_by(@header.size, column => @cell(person, column))))
   }
 
   lines
@@ -266,13 +267,20 @@ fn covering_rows(edit rng: Rng, questions: [OldQuestion]) -> List<List<Text>> {
   rows
 }
 
-// Has up to 12 questions of every kind. Their columns are shuffled among up to 3 others.
+// Has up to 12 questions of every kind. Their columns are shuffled among up to 3 others, which may
+// share a heading with each other or with the respondent's.
 pub fn awkward(seed: u64) -> Sample {
   var rng = random.new(seed)
   size = rng.below(13)
   other_count = rng.below(4)
   var header = some_words(edit rng, 1 + size + other_count)
   ids = copy header[1..1 + size]
+  for column in 1 + size..header.size {
+    if rng.below(2) == 0 {
+      header[column] = header[if rng.below(2) == 0 { 0 } else { 1 + size }]
+    }
+  }
+
   rng.shuffle(edit header[1..])
   questions = List.filled_by(size, at => awkward_question(edit rng, ids, at))
   title: Text? = if rng.below(2) == 0 { none } else { some_words(edit rng, 2).join(" ") }
