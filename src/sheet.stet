@@ -29,6 +29,27 @@ pub data InvalidResponses { messages: List<Text> }
 
 fn invalid(message: Str) -> InvalidResponses { InvalidResponses { messages: [message] } }
 
+// Returns the headings, or none if the sheet is empty. `csv.named_reader` would refuse two that are
+// the same, so this and `next_row` take its place.
+fn read_header(edit reader: csv.Reader) -> List<Text> {
+  if not reader.next() { return [] }
+  reader.max_cells = reader.row.size
+  reader.row
+}
+
+// Reads a row that has a cell for each heading, or returns false at the end.
+fn next_row(edit reader: csv.Reader, header: [Text]) -> Bool {
+  has_row = reader.next() catch csv.ParseError { line, kind: :too_many_cells } {
+    fail csv.ParseError { line, kind: :wrong_cell_count }
+  }
+
+  if has_row and reader.row.size != header.size {
+    fail csv.ParseError { line: reader.line, kind: :wrong_cell_count }
+  }
+
+  has_row
+}
+
 // Which of the old sheet's columns has each question, and which have something else.
 data Columns { questions: List<Size>, others: List<Size> }
 
@@ -39,6 +60,7 @@ fn find_columns(survey: Questionnaire, names: [Text]) -> Columns {
     }
   }
 
+  claim if succeeds { has_one_column_each(survey, names) }
   claim if succeeds {
     result.others.size > 0
       and result.others.map(column => Int(column)) == non_questions(survey, names)
@@ -46,21 +68,30 @@ fn find_columns(survey: Questionnaire, names: [Text]) -> Columns {
 
   ids = Set.of(survey.questions.map(question => question.id))
   first = names.first() else fail invalid("there's no header row")
-  if ids.has(first) {
-    fail invalid(
-      "the first column has to name the respondent, but is the question {json.quote(first)}"
-    )
-  }
-
-  var by_id = Map<Text, Size>(), others = List<Size>()
+  var by_id = Map<Text, Size>(), others = List<Size>(), repeated = Set<Text>()
   prove every name in names { ids.has(name) == is_question(survey, name) }
   for column, name in names {
     invariant others.map(each => Int(each))
       == range_list(0, column).filter(each => not is_question(survey, names[each]))
-    invariant column == 0 or others.size > 0
+    invariant column == 0 or ids.has(first) or others.size > 0
     invariant every id, at in by_id { at < names.size and names[at] == id }
 
+    if by_id.has(name) { repeated.add(name) }
     if ids.has(name) { by_id[name] = column } else { others.push(column) }
+  }
+
+  if not repeated.is_empty() {
+    fail InvalidResponses {
+      messages: repeated.map(
+        id => "there's more than one column for the question {json.quote(id)}"
+      ),
+    }
+  }
+
+  if ids.has(first) {
+    fail invalid(
+      "the first column has to name the respondent, but is the question {json.quote(first)}"
+    )
   }
 
   // Reading a missing column as blank would turn every answer in a misspelled one into a skip.
@@ -209,9 +240,10 @@ fn explain_damage(source: Str, first_fault: csv.ParseError) -> InvalidResponses 
   unmarked = source.replace("\n\u{feff}\"", "\n\"")
   var messages = List<Text>(), fault: csv.ParseError? = first_fault
   {
-    var reader = csv.named_reader(unmarked, ',')
-    while reader.next() {
-      if not repeats_header(reader.names, reader.row) { continue }
+    var reader = csv.reader(unmarked, ',')
+    header = read_header(edit reader)
+    while next_row(edit reader, header) {
+      if not repeats_header(header, reader.row) { continue }
       messages.push(repeat_message(reader.row_number))
       if reader.line == first_fault.line { fault = none }
     }
@@ -255,10 +287,11 @@ fn convert_rows(survey: Questionnaire, source: Str, code: Code?) -> Converted {
     are_kept_counts(survey, code, result.old_header, result.old_rows, result.kept_counts)
   }
 
-  var reader = csv.named_reader(source, ',')
-  columns = find_columns(survey, reader.names)
+  var reader = csv.reader(source, ',')
+  header = read_header(edit reader)
+  columns = find_columns(survey, header)
   var converted = Converted {
-    other_columns: columns.others.map(column => reader.names[column]),
+    other_columns: columns.others.map(column => header[column]),
     kept_counts: List.filled(survey.questions.size, 0),
   }
 
@@ -267,12 +300,11 @@ fn convert_rows(survey: Questionnaire, source: Str, code: Code?) -> Converted {
   writer.write_row(top)
   proof one_more_row(writer, "", [], top)
 
-  spec header = reader.names
   spec whole = csv.table_of(csv.without_bom(source, true), ',')
   spec var rows: List<List<Text>> = []
   spec var new_rows: List<List<Text>> = []
   proof csv.table_splits_at_first_record(header, csv.without_bom(source, true), ',')
-  while reader.next() {
+  while next_row(edit reader, header) {
     invariant whole[1 + rows.size..] == csv.table_of(reader.remaining(), ',')
     invariant csv.has_same_cells([header] + rows, whole[..1 + rows.size])
     invariant has_written(writer, [top] + new_rows)
@@ -330,7 +362,7 @@ fn convert_rows(survey: Questionnaire, source: Str, code: Code?) -> Converted {
       edit converted.kept_counts,
     )
     prove cells == cells_in(survey, code, header, reader.row)
-    if repeats_header(reader.names, reader.row) {
+    if repeats_header(header, reader.row) {
       problems.push(repeat_message(row))
       continue
     }

@@ -77,14 +77,18 @@ test "a header that doesn't fit the questionnaire is refused" {
     == [`there's no column for the question "car"`, `there's no column for the question "make"`]
   expect refusals("car,make\n")
     == [`the first column has to name the respondent, but is the question "car"`]
+  expect refusals("id,car,make,car\n") == [`there's more than one column for the question "car"`]
+  expect refusals("id,car,make,car,make\n") == [
+    `there's more than one column for the question "car"`,
+    `there's more than one column for the question "make"`,
+  ]
   expect refusals("id,car,make,car.status\n")
     == [`the column "car.status" has the name that a question's status needs`]
 }
 
 test "damaged CSV is refused" {
-  expect refusals("id,car,make\n1,no\n")
+  expect refusals("id,car,make\n{each("1,no", " ", "1,no,,", ",,,", "1,no,\"a\nb\",c")}\n")
     == ["a row has a different number of cells than the header, on line 2"]
-  expect refusals("id,car,make,car\n") == ["two columns have the same name, on line 1"]
   expect refusals("id,car,make\n1,no,\"a") == ["a quote isn't closed, on line 2"]
 }
 
