@@ -908,3 +908,17 @@ test "whichever question has more columns, wherever they are, it's named once" (
   expect refusals(sample, sample.sheet())
     == ["there's more than one column for the question {json.quote(question.id)}"]
 }
+
+test "blank rows above the header are dropped, and rows keep their numbers" with scenarios {
+  report = """
+    Converted 2 questions and 1 response.
+    Other columns, copied unchanged: "id"
+
+    Unreachable questions: none
+
+    Stranded answers: 1
+      row 6, respondent "ann", question "b": "x"
+
+    """
+  expect_report(gate, ",,\n\n ,\nid,a,b\n,,\nann,n,x\n", report)
+}
