@@ -231,7 +231,8 @@ fn expected_report(sample: Sample, paths: [List<Text>]) -> Text {
 
   var stranded = List<Text>()
   for person, cells in sample.rows {
-    who = "row {person + 2}, respondent {json.quote(sample.cell(person, 0))}"
+    row = sample.blank_top.size + person + 2
+    who = "row {row}, respondent {json.quote(sample.cell(person, 0))}"
     for at, question in questions {
       if paths[person].has(question.id) or cells[at].is_blank() { continue }
       stranded.push("  {who}, question {json.quote(question.id)}: {json.quote(cells[at])}\n")

@@ -3,12 +3,13 @@ import random { Rng }
 import ./model { Limits, OldQuestion, OldRule, OldSurvey }
 
 // `rows` have a cell for each question, in the questionnaire's order. `header` is the sheet's, and
-// `code` is what it has for an empty answer.
+// `code` is what it has for an empty answer. `blank_top` has the rows above the header.
 pub data Sample {
   survey: OldSurvey,
   header: List<Text>,
   rows: List<List<Text>>,
   code: Text? = none,
+  blank_top: List<List<Text>> = [],
 }
 
 // Under a question that offers the code, the sheet leaves an empty answer empty.
@@ -38,6 +39,9 @@ fn csv_line(cells: [Text], quotes_all: Bool = false) -> Text {
     + "\n"
 }
 
+fn Sample.top(self) -> Text { @blank_top.map(cells => csv_line(cells)).join("") }
+
+// The header and the responses.
 fn Sample.lines(self) -> List<Text> {
   var lines: List<Text> = [csv_line(@header)]
   for person in 0..@rows.size {
@@ -47,7 +51,7 @@ fn Sample.lines(self) -> List<Text> {
   lines
 }
 
-pub fn Sample.sheet(self) -> Text { @lines().join("") }
+pub fn Sample.sheet(self) -> Text { @top() + @lines().join("") }
 
 // The same people in several exports that are joined, and the numbers of the rows where the later
 // ones start. An export may have nobody in it, a byte-order mark, and quotes around its headings.
@@ -60,7 +64,7 @@ pub fn Sample.joined_exports(self, seed: u64) -> (Text, List<Int>) {
     lines.insert(start, mark + csv_line(@header, quotes_all: rng.below(2) == 0))
   }
 
-  (lines.join(""), starts.map(start => start + 1))
+  (@top() + lines.join(""), starts.map(start => @blank_top.size + start + 1))
 }
 
 // How many questions forward a jump goes. One that passes the last question goes to the end.
@@ -267,6 +271,16 @@ fn covering_rows(edit rng: Rng, questions: [OldQuestion]) -> List<List<Text>> {
   rows
 }
 
+// Up to 3 rows, which may be narrower or wider than the header.
+fn blank_rows(edit rng: Rng) -> List<List<Text>> {
+  blanks: List<Text> = ["", "", " ", "\t\u{a0}", "\n"]
+  count = rng.below(4)
+  List.filled_by(count, _ => {
+    width = rng.below(20)
+    List.filled_by(width, _ => copy blanks[rng.below(blanks.size)])
+  })
+}
+
 // Has up to 12 questions of every kind. Their columns are shuffled among up to 3 others, which may
 // share a heading with each other or with the respondent's.
 pub fn awkward(seed: u64) -> Sample {
@@ -288,6 +302,7 @@ pub fn awkward(seed: u64) -> Sample {
     rows: covering_rows(edit rng, questions),
     survey: OldSurvey { title, questions },
     header,
+    blank_top: blank_rows(edit rng),
   }
 }
 

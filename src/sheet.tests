@@ -72,7 +72,8 @@ test "every row with an unknown choice is named" {
 }
 
 test "a header that doesn't fit the questionnaire is refused" {
-  expect refusals("") == ["there's no header row"]
+  expect refusals(each("", ",,\n \n")) == ["there's no header row"]
+  expect refusals(",title\nid,car,make\n") == refusals("id\n")
   expect refusals("id,Car\n")
     == [`there's no column for the question "car"`, `there's no column for the question "make"`]
   expect refusals("car,make\n")
