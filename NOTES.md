@@ -49,7 +49,8 @@ None.
 - The new sheet is for a program to import, so an answer that starts with `=` is kept as it is.
 - The outputs get the usual permissions for new files, even if the old sheet was private.
 - Every question needs a column, even an unreachable one. Empty lines are dropped, and so are rows
-  whose cells are all blank. Any row with too few or too many cells is refused, even a line of spaces.
+  whose cells are all blank. Below the header, any row with too few or too many cells is refused, even
+  a line of spaces.
 - A row that repeats the header is named just for that, and not for its answers. One byte-order mark
   is ignored at the start of either row, even before a quote. In a sheet that isn't valid CSV, such
   rows are named as far as the damage.

@@ -47,9 +47,10 @@ Rules may overlap, and the first that matches decides. If none does, `next` appl
 no rule. A rule that earlier ones wholly cover leads nowhere, and nor does `next` if no answer or skip
 is left for it.
 
-The responses are CSV, with a header and a row for each person. The first column names the
-respondent, and each question has just one column headed by its id. Any other columns are copied, in
-their order, even if they share a heading.
+The responses are CSV, with a header and a row for each person. The header is the first row with a
+cell that isn't blank, and any rows above it are dropped. The first column names the respondent, and
+each question has just one column headed by its id. Any other columns are copied, in their order, even
+if they share a heading.
 - A number is an optional minus, digits, and optionally a point followed by zeros, so `007` and `7.0`
   mean 7. Nothing else is allowed, not even surrounding spaces.
 - Ticks are one or more choices joined by `;`, as in `car;bus`, in any order and each only once.

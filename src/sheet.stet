@@ -29,12 +29,19 @@ pub data InvalidResponses { messages: List<Text> }
 
 fn invalid(message: Str) -> InvalidResponses { InvalidResponses { messages: [message] } }
 
-// Returns the headings, or none if the sheet is empty. `csv.named_reader` would refuse two that are
-// the same, so this and `next_row` take its place.
+// That's how a spreadsheet saves an empty row. One with the code in it isn't empty.
+fn is_empty_row(row: [Text]) -> Bool { row.all(cell => cell.is_blank()) }
+
+// Returns the first row that isn't blank, or no cells if there isn't one. This and `next_row` stand
+// in for `csv.named_reader`, which takes the very first row, and refuses a repeated heading.
 fn read_header(edit reader: csv.Reader) -> List<Text> {
-  if not reader.next() { return [] }
-  reader.max_cells = reader.row.size
-  reader.row
+  while reader.next() {
+    if is_empty_row(reader.row) { continue }
+    reader.max_cells = reader.row.size
+    return reader.row
+  }
+
+  []
 }
 
 // Reads a row that has a cell for each heading, or returns false at the end.
@@ -340,8 +347,7 @@ fn convert_rows(survey: Questionnaire, source: Str, code: Code?) -> Converted {
       == all_missing(survey, code, header, earlier_rows)
         + missing.count_in(survey.questions, code, written_in(survey, header, reader.row))
 
-    // That's how a spreadsheet saves an empty row. One with the code in it isn't empty.
-    if reader.row.all(cell => cell.is_blank()) {
+    if is_empty_row(reader.row) {
       proof blanks_have_no_code(survey, code, header, reader.row)
       proof blanks_are_not_stranded(
         survey,

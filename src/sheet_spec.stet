@@ -1,9 +1,17 @@
 // What a conversion should make of a sheet, in the terms that the claims use.
 part of sheet
 
-// Whether this is the header, and these are all the other rows, of the CSV in `source`.
+// Whether this is the first row that isn't blank in the CSV in `source`, and these are all the rows
+// below it.
 pub spec fn is_sheet(source: Str, header: List<Text>, rows: [List<Text>]) -> Bool {
-  csv.has_same_cells([header] + rows, csv.table_of(csv.without_bom(source, true), ','))
+  whole = csv.table_of(csv.without_bom(source, true), ',')
+  top = whole.size - 1 - rows.size
+  top >= 0
+    and (every row in whole[..top] {
+      every cell in row { is_blank(cell) }
+    })
+    and (any cell in header { not is_blank(cell) })
+    and csv.has_same_cells([header] + rows, whole[top..])
 }
 
 // Whether each cell is its column's heading, but for a byte-order mark at the start of either row.
