@@ -130,17 +130,19 @@ Proved for every conversion that succeeds, from the text of the inputs to the te
   tick-all or required.
 - A `show` only mentions earlier questions.
 - A question gets `"never"` exactly when no allowed answers lead to it.
-- The old sheet had just one column for each question, and each answer on a path was one that its
-  question allows.
+- The header is the old sheet's first row that isn't blank. It had just one column for each question,
+  each row below it had a cell for each column, and each answer on a path was one that its question
+  allows.
 - No row that's counted as a response repeats the header.
-- The new sheet has a row for each old one that isn't blank, in order. Under each question it has the
-  answer and the status that the table above gives, so an answer on the path is unchanged and a
-  stranded one is left out. The other columns are copied unchanged.
+- The new sheet has a row for each one below the header that isn't blank, in order. Under each
+  question it has the answer and the status that the table above gives, so an answer on the path is
+  unchanged and a stranded one is left out. The other columns are copied unchanged and in order, even
+  if they share a heading.
 - A cell that's exactly the missing code gets an empty cell's status and is never stranded, unless its
   question offers the code as an answer. Every other cell is read as it would be with no code.
 - The report has a line with the id of each question that gets `"never"`, and one with the respondent,
   question and answer of each stranded answer. It lists no others. If there's a missing code, a line
-  names it.
+  names it, and one names each question that offers it, and no other question.
 - Changing what's stranded never changes which questions count as asked.
 
 Also proved:
@@ -161,10 +163,12 @@ Where the proofs stop:
 The rest is only tested:
 - That `show_in_words` says what `show` does. The tests read the words back, and compare the two.
 - The report's wording and layout, its row numbers, its list of other columns, and the counts that it
-  shows, including that of cells read as blank. Printing it is only tested too.
-- That the code given to `--missing` is the one that's used, and which questions get a warning.
+  shows, including those of cells read as blank or kept. Printing it is only tested too.
+- That the code given to `--missing` is the one that's used, that a second one is refused, and which
+  questions get a warning.
 - That a valid questionnaire's JSON is read, and that a valid sheet is accepted.
-- That damaged input causes no panic, and the messages and the other exit codes.
+- That damaged input causes no panic, and the messages and the other exit codes. That includes naming
+  each row that repeats the header.
 - That conditions are simplified: a question on every path gets `always`, and no test, range or
   choice can be dropped from a condition. It isn't always the shortest of all possible formulas.
 - That ranges ascend and are joined, and that lists of ticks follow the order of `choices`.

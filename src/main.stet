@@ -115,6 +115,15 @@ fn convert(questionnaire_source: Str, responses_source: Str, code: Code? = none)
       and result.report == report.to_text(parsed, responses, code)
   }
 
+  // The report names each question that offers the code, with the sheet's count for it.
+  claim if succeeds and code is some(text) {
+    questionnaire.parse(questionnaire_source) returns parsed
+      and sheet.convert(parsed, responses_source, code) returns responses
+      and every at in missing.offered_at(parsed.questions, text) {
+        result.report.contains(report.kept_line(parsed.questions[at], responses.kept_counts[at]))
+      }
+  }
+
   survey = questionnaire.parse(questionnaire_source)
   converted = sheet.convert(survey, responses_source, code)
   derived = export.shortest_conditions(survey)

@@ -30,12 +30,34 @@ pub data InvalidResponses { messages: List<Text> }
 fn invalid(message: Str) -> InvalidResponses { InvalidResponses { messages: [message] } }
 
 // That's how a spreadsheet saves an empty row. One with the code in it isn't empty.
-fn is_empty_row(row: [Text]) -> Bool { row.all(cell => cell.is_blank()) }
+fn is_empty_row(row: [Text]) -> Bool {
+  claim result == every cell in row { is_blank(cell) }
+
+  row.all(cell => cell.is_blank())
+}
 
 // Returns the first row that isn't blank, or no cells if there isn't one. This and `next_row` stand
 // in for `csv.named_reader`, which takes the very first row, and refuses a repeated heading.
 fn read_header(edit reader: csv.Reader) -> List<Text> {
+  proved require reads_commas(reader)
+  claim reads_commas(reader)
+  claim if succeeds and result.size > 0 {
+    has_header(unread_rows(old reader), result, unread_rows(reader).size)
+      and unread_rows(reader)
+        == unread_rows(old reader)[unread_rows(old reader).size - unread_rows(reader).size..]
+  }
+
+  spec whole = unread_rows(reader)
+  spec var top = 0
   while reader.next() {
+    invariant reads_commas(reader)
+    invariant 0 <= top <= whole.size and whole[top..] == unread_rows(reader)
+    invariant every row in whole[..top] {
+      every cell in row { is_blank(cell) }
+    }
+
+    prove csv.has_same_cells([reader.row], whole[top..top + 1])
+    spec top += 1
     if is_empty_row(reader.row) { continue }
     reader.max_cells = reader.row.size
     return reader.row
@@ -46,6 +68,17 @@ fn read_header(edit reader: csv.Reader) -> List<Text> {
 
 // Reads a row that has a cell for each heading, or returns false at the end.
 fn next_row(edit reader: csv.Reader, header: [Text]) -> Bool {
+  proved require reads_commas(reader)
+  claim reads_commas(reader)
+  claim if succeeds and result {
+    reader.row.size == header.size
+      and unread_rows(old reader).size > 0
+      and csv.has_same_cells([reader.row], unread_rows(old reader)[..1])
+      and unread_rows(reader) == unread_rows(old reader)[1..]
+  }
+
+  claim if succeeds and not result { unread_rows(old reader).size == 0 }
+
   has_row = reader.next() catch csv.ParseError { line, kind: :too_many_cells } {
     fail csv.ParseError { line, kind: :wrong_cell_count }
   }
@@ -82,6 +115,11 @@ fn find_columns(survey: Questionnaire, names: [Text]) -> Columns {
       == range_list(0, column).filter(each => not is_question(survey, names[each]))
     invariant column == 0 or ids.has(first) or others.size > 0
     invariant every id, at in by_id { at < names.size and names[at] == id }
+    invariant if repeated.is_empty() {
+      every question in survey.questions {
+        names[..column].count(each => each == question.id) == Int(by_id.has(question.id))
+      }
+    }
 
     if by_id.has(name) { repeated.add(name) }
     if ids.has(name) { by_id[name] = column } else { others.push(column) }
@@ -267,6 +305,10 @@ fn convert_rows(survey: Questionnaire, source: Str, code: Code?) -> Converted {
   claim if succeeds { is_sheet(source, result.old_header, result.old_rows) }
   claim if succeeds { has_one_column_each(survey, result.old_header) }
   claim if succeeds {
+    every row in result.old_rows { row.size == result.old_header.size }
+  }
+
+  claim if succeeds {
     every row in filled_rows(result.old_rows) { not is_header_again(result.old_header, row) }
   }
 
@@ -308,12 +350,15 @@ fn convert_rows(survey: Questionnaire, source: Str, code: Code?) -> Converted {
   proof one_more_row(writer, "", [], top)
 
   spec whole = csv.table_of(csv.without_bom(source, true), ',')
+  spec above = whole.size - 1 - unread_rows(reader).size
   spec var rows: List<List<Text>> = []
   spec var new_rows: List<List<Text>> = []
-  proof csv.table_splits_at_first_record(header, csv.without_bom(source, true), ',')
   while next_row(edit reader, header) {
-    invariant whole[1 + rows.size..] == csv.table_of(reader.remaining(), ',')
-    invariant csv.has_same_cells([header] + rows, whole[..1 + rows.size])
+    invariant reads_commas(reader)
+    invariant above + 1 + rows.size <= whole.size
+      and whole[above + 1 + rows.size..] == unread_rows(reader)
+    invariant csv.has_same_cells([header] + rows, whole[above..above + 1 + rows.size])
+    invariant every row in rows { row.size == header.size }
     invariant has_written(writer, [top] + new_rows)
     invariant if problems.is_empty() {
       are_new_rows(survey, code, header, filled_rows(rows), new_rows)
@@ -333,6 +378,7 @@ fn convert_rows(survey: Questionnaire, source: Str, code: Code?) -> Converted {
     }
 
     spec earlier_rows = rows
+    spec earlier_counts = converted.kept_counts
     spec rows = rows + [reader.row]
     prove rows[..rows.size - 1] == earlier_rows
     prove all_stranded(survey, code, header, rows)
@@ -349,6 +395,9 @@ fn convert_rows(survey: Questionnaire, source: Str, code: Code?) -> Converted {
 
     if is_empty_row(reader.row) {
       proof blanks_have_no_code(survey, code, header, reader.row)
+      proof kept_counts_grow(
+        survey, code, header, earlier_rows, reader.row, earlier_counts, converted.kept_counts,
+      )
       proof blanks_are_not_stranded(
         survey,
         reader.row[0],
@@ -366,6 +415,9 @@ fn convert_rows(survey: Questionnaire, source: Str, code: Code?) -> Converted {
       code,
       edit cells,
       edit converted.kept_counts,
+    )
+    proof kept_counts_grow(
+      survey, code, header, earlier_rows, reader.row, earlier_counts, converted.kept_counts,
     )
     prove cells == cells_in(survey, code, header, reader.row)
     if repeats_header(header, reader.row) {
@@ -410,6 +462,11 @@ pub fn convert(survey: Questionnaire, source: Str, code: Code? = none) -> Conver
 
   // No question's answers are read as blank for want of a column, or lost in a second one.
   claim if succeeds { has_one_column_each(survey, result.old_header) }
+
+  // No row is short of a cell, or has one that would be lost.
+  claim if succeeds {
+    every row in result.old_rows { row.size == result.old_header.size }
+  }
 
   // The header is never counted as a response.
   claim if succeeds {

@@ -1,6 +1,43 @@
 // Terms and lemmas for the proof of `convert`.
 part of sheet
 
+spec fn reads_commas(reader: csv.Reader) -> Bool {
+  reader.separator_byte() == ',' and not reader.is_exact()
+}
+
+spec fn unread_rows(reader: csv.Reader) -> List<List<List<u8>>> {
+  csv.table_of(reader.remaining(), ',')
+}
+
+// Whether this is the first row of `whole` that isn't blank, and has `below` rows after it.
+spec fn has_header(whole: [List<List<u8>>], header: List<Text>, below: Int) -> Bool {
+  top = whole.size - 1 - below
+  0 <= top < whole.size
+    and (every row in whole[..top] {
+      every cell in row { is_blank(cell) }
+    })
+    and (any cell in header { not is_blank(cell) })
+    and csv.has_same_cells([header], whole[top..top + 1])
+}
+
+// One more row adds to a question's count just if its cell there keeps the code.
+proof fn kept_counts_grow(
+  survey: Questionnaire,
+  code: Code?,
+  header: [Text],
+  rows: [List<Text>],
+  row: List<Text>,
+  before: [Int],
+  after: [Int],
+) {
+  require are_kept_counts(survey, code, header, rows, before), after.size == before.size
+  require every at, cell in written_in(survey, header, row) {
+    after[at] == before[at] + Int(missing.is_kept(survey.questions[at], code, cell))
+  }
+
+  claim are_kept_counts(survey, code, header, rows + [row], after)
+}
+
 // Whether the writer is one for programs, and holds just these rows.
 spec fn has_written(writer: csv.Writer, rows: [List<Text>]) -> Bool {
   is_plain(writer)
@@ -53,6 +90,9 @@ proof fn blanks_have_no_code(survey: Questionnaire, code: Code?, header: [Text],
   require every cell in row { is_blank(cell) }
   claim every cell in cells_in(survey, code, header, row) { is_blank(cell) }
   claim missing.count_in(survey.questions, code, written_in(survey, header, row)) == 0
+  claim every at, cell in written_in(survey, header, row) {
+    not missing.is_kept(survey.questions[at], code, cell)
+  }
 
   prove every at, cell in written_in(survey, header, row) {
     not missing.is_missing(survey.questions[at], code, cell)
