@@ -45,6 +45,25 @@ expect_line printed 'Missing code "-99": 5,049,500 cells read as blank'
 sed 3d printed | cmp - tall/report.txt
 cmp coded/responses.csv tall/responses.csv
 
+# Each of the 50 gates offers "y", and everyone gave it.
+"$PROGRAM" q.json r.csv --out kept --missing y > printed 2> err
+[ "$(grep -c '^Code kept as an answer to "g[0-9]*": 50,000 cells$' kept/report.txt)" = 50 ]
+cmp kept/responses.csv tall/responses.csv
+
+# A blank top row is dropped, and a second "id" column is copied.
+{ echo ,,; sed '1s/$/,id/; 2,$s/$/,7/' r.csv; } > untidy.csv
+"$PROGRAM" q.json untidy.csv --out untidy > printed
+expect_line printed 'Other columns, copied unchanged: "id", "id"'
+[ "$(grep -c '^p[0-9]*,7,y,answered,' untidy/responses.csv)" = 50000 ]
+
+# Three exports are joined. The last has a byte-order mark, and a quoted heading.
+{ cat r.csv r.csv; printf '\357\273\277'; sed '1s/^id/"id"/' r.csv; } > joined.csv
+code=0
+"$PROGRAM" q.json joined.csv --out joined 2> err || code=$?
+[ "$code" = 1 ]
+[ ! -e joined ]
+printf 'survey-jumps: joined.csv: row %s repeats the header\n' 50002 100003 | cmp - err
+
 # A condition stays short, however many paths lead to its question.
 make_survey 1250 100
 "$PROGRAM" q.json r.csv --out wide > printed
