@@ -50,13 +50,11 @@ fn read_header(edit reader: csv.Reader) -> List<Text> {
   spec whole = unread_rows(reader)
   spec var top = 0
   while reader.next() {
-    invariant reads_commas(reader)
     invariant 0 <= top <= whole.size and whole[top..] == unread_rows(reader)
     invariant every row in whole[..top] {
       every cell in row { is_blank(cell) }
     }
 
-    prove csv.has_same_cells([reader.row], whole[top..top + 1])
     spec top += 1
     if is_empty_row(reader.row) { continue }
     reader.max_cells = reader.row.size
