@@ -14,12 +14,21 @@ const example_questions: [u8] = embed "../example/questionnaire.json"
 const example_responses: [u8] = embed "../example/responses.csv"
 const command = "q.json r.csv --out new"
 
-fn with_example(scene: fn()) {
+// Runs the scene on a machine that has these as q.json and r.csv.
+fn with_inputs(questions: [u8], responses: [u8], scene: fn()) {
   scenarios.run(main, autostart: false, () => {
-    write_file("q.json", example_questions)
-    write_file("r.csv", example_responses)
+    write_file("q.json", questions)
+    write_file("r.csv", responses)
     scene()
   })
+}
+
+fn with_example(scene: fn()) { with_inputs(example_questions, example_responses, scene) }
+
+// Expects the run to succeed, and to print and save this report.
+fn expect_report(arguments: Str, report: Str, warnings: Str = "") {
+  expect run_command(arguments) == CommandResult { stdout: report, stderr: warnings }
+  expect read_file("new/report.txt") == report
 }
 
 fn expect_refusal(arguments: Str, exit_code: u8, message: Str) {
@@ -40,8 +49,7 @@ test "the example is converted" with scenarios {
 
     """
   with_example(() => {
-    expect run_command(command) == CommandResult { stdout: printed }
-    expect read_file("new/report.txt") == printed
+    expect_report(command, printed)
     expect read_file("new/questionnaire.json")?.contains(`"when works is \"yes\""`) == true
     expect read_file("new/responses.csv")?.contains(
       "\nbo,yes,answered,bike,answered,,not_asked,,not_asked,,not_asked,,skipped,Too hilly,answered\n"
@@ -73,12 +81,8 @@ test "invalid input exits with 1, and nothing is written" with scenarios {
 }
 
 test "an id that another question's status needs is the questionnaire's mistake" with scenarios {
-  with_example(() => {
-    write_file(
-      "q.json",
-      `{"questions": [{"id": "job", "text": ""}, {"id": "job.status", "text": ""}]}`,
-    )
-    write_file("r.csv", "id,job,job.status\nann,nurse,retired\n")
+  questions = `{"questions": [{"id": "job", "text": ""}, {"id": "job.status", "text": ""}]}`
+  with_inputs(questions, "id,job,job.status\nann,nurse,retired\n", () => {
     expect_refusal(
       command,
       1,
@@ -276,14 +280,6 @@ test "they agree with it when the sheet has a code for its empty answers" (seed:
   check_against_model(samples.coded(seed))
 }
 
-fn expect_report(questions: Str, responses: Str, report: Str, options: Str = "") {
-  with_example(() => {
-    write_file("q.json", questions)
-    write_file("r.csv", responses)
-    expect run_command("{command} {options}") == CommandResult { stdout: report }
-  })
-}
-
 const retirement = `
   {"questions": [
     {"id": "years_old", "text": "How old are you?", "number": {"min": 0, "max": 120},
@@ -323,7 +319,7 @@ test "the first rule that matches a number decides, however it's spelled" with s
       row 9, respondent "h", question "job": "cook"
 
     """
-  expect_report(retirement, responses, report)
+  with_inputs(retirement, responses, () => expect_report(command, report))
 }
 
 const travel = `
@@ -361,7 +357,7 @@ test "the first rule that matches a tick decides, however they're ordered" with 
       row 6, respondent "e", question "lanes": "yes"
 
     """
-  expect_report(travel, responses, report)
+  with_inputs(travel, responses, () => expect_report(command, report))
 }
 
 const balance = `
@@ -398,7 +394,7 @@ test "a covered rule, and a next that no number is left for, lead nowhere" with 
       row 4, respondent "c", question "zero": "spent"
 
     """
-  expect_report(balance, responses, report)
+  with_inputs(balance, responses, () => expect_report(command, report))
 }
 
 const pets = `
@@ -432,7 +428,7 @@ test "a covered rule, and a next that no ticks are left for, lead nowhere" with 
       row 2, respondent "a", question "both": "yes"
 
     """
-  expect_report(pets, responses, report)
+  with_inputs(pets, responses, () => expect_report(command, report))
 }
 
 const hours = `
@@ -463,13 +459,12 @@ test "a number or ticks that aren't allowed are just stranded off the path" with
       row 3, respondent "b", question "days": "tue;mon"
 
     """
-  expect_report(hours, responses, report)
+  with_inputs(hours, responses, () => expect_report(command, report))
 }
 
 test "each row with a number that isn't allowed on its path is named" with scenarios {
-  with_example(() => {
-    write_file("q.json", retirement)
-    write_file("r.csv", "id,years_old,job,plans,pension\na,30,cook,,\nb,17.5,,,\nc,121,,,\n")
+  responses = "id,years_old,job,plans,pension\na,30,cook,,\nb,17.5,,,\nc,121,,,\n"
+  with_inputs(retirement, responses, () => {
     reason = `isn't a whole number from 0 to 120 for the question "years_old"`
     expect_refusal(
       command,
@@ -480,9 +475,7 @@ test "each row with a number that isn't allowed on its path is named" with scena
 }
 
 test "a choice that's ticked twice is refused on the path" with scenarios {
-  with_example(() => {
-    write_file("q.json", travel)
-    write_file("r.csv", "id,modes,lanes,fare,parking\na,car;bus;car,,,no\n")
+  with_inputs(travel, "id,modes,lanes,fare,parking\na,car;bus;car,,,no\n", () => {
     expect_refusal(
       command,
       1,
@@ -493,9 +486,8 @@ test "a choice that's ticked twice is refused on the path" with scenarios {
 }
 
 test "a rule that goes beyond its question's range is refused" with scenarios {
-  with_example(() => {
-    write_file("q.json", retirement.replace(`"from": 65,`, `"from": 65, "to": 121,`))
-    write_file("r.csv", "id,years_old,job,plans,pension\n")
+  questions = retirement.replace(`"from": 65,`, `"from": 65, "to": 121,`)
+  with_inputs(questions, "id,years_old,job,plans,pension\n", () => {
     expect_refusal(
       command,
       1,
@@ -545,7 +537,7 @@ test "the missing code isn't stranded, and is counted on the path and off it" wi
       row 3, respondent "bo", question "fare": "3"
 
     """
-  expect_report(commute, responses, report, "--missing NA")
+  with_inputs(commute, responses, () => expect_report("{command} --missing NA", report))
 }
 
 test "the missing code stops at a required question, and follows if_skipped at another"
@@ -568,7 +560,7 @@ test "the missing code stops at a required question, and follows if_skipped at a
       row 3, respondent "bo", question "fare": "2.50"
 
     """
-  expect_report(commute, responses, report, "--missing -99")
+  with_inputs(commute, responses, () => expect_report("{command} --missing -99", report))
 }
 
 test "a cell that's only like the missing code is an answer" with scenarios {
@@ -590,7 +582,7 @@ test "a cell that's only like the missing code is an answer" with scenarios {
       row 2, respondent "ann", question "comments": " NA"
 
     """
-  expect_report(commute, responses, report, "--missing NA")
+  with_inputs(commute, responses, () => expect_report("{command} --missing NA", report))
 }
 
 test "the missing code isn't counted in other columns" with scenarios {
@@ -609,7 +601,7 @@ test "the missing code isn't counted in other columns" with scenarios {
     Stranded answers: none
 
     """
-  expect_report(commute, responses, report, "--missing=-99")
+  with_inputs(commute, responses, () => expect_report("{command} --missing=-99", report))
 }
 
 test "a row of missing codes isn't dropped as empty" with scenarios {
@@ -631,14 +623,12 @@ test "a row of missing codes isn't dropped as empty" with scenarios {
       row 4, respondent "bo", question "parking": "yes"
 
     """
-  expect_report(commute, responses, report, "--missing NA")
+  with_inputs(commute, responses, () => expect_report("{command} --missing NA", report))
 }
 
 test "an answer that isn't the given code is still refused on the path" with scenarios {
-  with_example(() => {
-    header = "id,years_old,modes,fare,parking,comments\n"
-    write_file("q.json", commute)
-    write_file("r.csv", header + "ann,-99.0,-99,-99,-99,-99\n")
+  header = "id,years_old,modes,fare,parking,comments\n"
+  with_inputs(commute, header + "ann,-99.0,-99,-99,-99,-99\n", () => {
     expect_refusal(
       "{command} --missing -99",
       1,
@@ -669,17 +659,21 @@ test "the example converts alike with a code in its empty cells" with scenarios 
     coded.add(row.map(cell => if cell == "" { Text(code) } else { copy cell }).join(",") + "\n")
   }
 
-  with_example(() => {
-    write_file("r.csv", coded)
+  with_inputs(example_questions, coded, () => {
     report = plain.report.replace(
       "\n\nUnreachable",
       "\nMissing code \"{code}\": 12 cells read as blank\n\nUnreachable",
     )
-    expect run_command("{command} {option}") == CommandResult { stdout: report }
-    expect read_file("new/report.txt") == report
+    expect_report("{command} {option}", report)
     expect read_file("new/responses.csv") == plain.responses
     expect read_file("new/questionnaire.json") == plain.questionnaire
   })
+}
+
+// What's printed on standard error when these questions offer the code.
+fn warnings_for(code: Str, ids: [Str]) -> Text {
+  reason = "\"{code}\" is one of its answers, so it isn't read as blank there"
+  ids.map(id => "survey-jumps: q.json: question \"{id}\": {reason}\n").join("")
 }
 
 test "a question that offers the missing code keeps it as an answer, with a warning"
@@ -704,16 +698,8 @@ test "a question that offers the missing code keeps it as an answer, with a warn
       row 3, respondent "bo", question "trips": "NA"
 
     """
-  warnings = """
-    survey-jumps: q.json: question "region": "NA" is one of its answers, so it isn't read as blank there
-    survey-jumps: q.json: question "trips": "NA" is one of its answers, so it isn't read as blank there
-
-    """
-  with_example(() => {
-    write_file("q.json", questions)
-    write_file("r.csv", "id,region,state,trips\nann,NA,Ohio,NA\nbo,EU,NA,NA\n")
-    expect run_command("{command} --missing NA")
-      == CommandResult { stdout: report, stderr: warnings }
+  with_inputs(questions, "id,region,state,trips\nann,NA,Ohio,NA\nbo,EU,NA,NA\n", () => {
+    expect_report("{command} --missing NA", report, warnings_for("NA", ["region", "trips"]))
     expect read_file("new/responses.csv")?.ends_with(
       "\nann,NA,answered,Ohio,answered,NA,answered\nbo,EU,answered,,not_asked,,not_asked\n"
     ) == true
@@ -728,9 +714,7 @@ test "a row that repeats the header is refused" with scenarios {
     ("\u{feff}id,a,b\np1,x,y\np2,x,\n\u{feff}id,a,b\np3,x,y\n", 4),
     ("\u{feff}\"id\",\"a\",\"b\"\r\np1,x,y\r\n\u{feff}\"id\",\"a\",\"b\"\r\np2,x,y\r\n", 3),
   )
-  with_example(() => {
-    write_file("q.json", free_text)
-    write_file("r.csv", responses)
+  with_inputs(free_text, responses, () => {
     expect_refusal(command, 1, "r.csv: row {row} repeats the header")
   })
 }
@@ -763,9 +747,7 @@ test "a byte-order mark is ignored only at the start of a row" {
 const missing_twice = "--missing was given more than once (see --help)"
 
 test "a second missing code is a wrong command line" with scenarios {
-  with_example(() => {
-    write_file("q.json", free_text)
-    write_file("r.csv", "id,a,b\nann,NA,-99\n")
+  with_inputs(free_text, "id,a,b\nann,NA,-99\n", () => {
     expect_refusal("{command} --missing NA --missing=-99", 2, missing_twice)
   })
 }
@@ -800,19 +782,6 @@ test "a code or a file that's spelled like --missing isn't a second one" with sc
   })
 }
 
-// `code` is offered by the questions in `warned`.
-fn expect_kept(questions: Str, responses: Str, code: Str, report: Str, warned: [Str]) {
-  reason = "\"{code}\" is one of its answers, so it isn't read as blank there"
-  warnings = warned.map(id => "survey-jumps: q.json: question \"{id}\": {reason}\n").join("")
-  with_example(() => {
-    write_file("q.json", questions)
-    write_file("r.csv", responses)
-    expect run_command("{command} --missing {code}")
-      == CommandResult { stdout: report, stderr: warnings }
-    expect read_file("new/report.txt") == report
-  })
-}
-
 test "the saved report says where the code was kept as an answer" with scenarios {
   questions = `
     {"questions": [
@@ -834,7 +803,9 @@ test "the saved report says where the code was kept as an answer" with scenarios
       row 2, respondent "ann", question "job": "cook"
 
     """
-  expect_kept(questions, "id,age,job,pension\nann,99,cook,99\n", "99", report, ["age"])
+  with_inputs(questions, "id,age,job,pension\nann,99,cook,99\n", () => {
+    expect_report("{command} --missing 99", report, warnings_for("99", ["age"]))
+  })
 }
 
 test "a kept code is counted on the path and off it, in the questionnaire's order" with scenarios {
@@ -860,7 +831,9 @@ test "a kept code is counted on the path and off it, in the questionnaire's orde
       row 3, respondent "bo", question "region": "NA"
 
     """
-  expect_kept(questions, responses, "NA", report, ["region", "markets"])
+  with_inputs(questions, responses, () => {
+    expect_report("{command} --missing NA", report, warnings_for("NA", ["region", "markets"]))
+  })
 }
 
 const gate = `
@@ -882,7 +855,7 @@ test "other columns that share a heading are all copied, each with its own cells
       row 2, respondent "ann", question "b": "x"
 
     """
-  expect_report(gate, responses, report)
+  with_inputs(gate, responses, () => expect_report(command, report))
   expect convert(gate, responses).responses == """
     id,Other,Other,id,a,a.status,b,b.status
     ann,1,2,7,n,answered,,not_asked
@@ -892,9 +865,7 @@ test "other columns that share a heading are all copied, each with its own cells
 }
 
 test "two columns for one question are refused, and it's named" with scenarios {
-  with_example(() => {
-    write_file("q.json", free_text)
-    write_file("r.csv", "id,a,b,b\nann,x,y,z\n")
+  with_inputs(free_text, "id,a,b,b\nann,x,y,z\n", () => {
     expect_refusal(command, 1, `r.csv: there's more than one column for the question "b"`)
   })
 }
@@ -921,5 +892,5 @@ test "blank rows above the header are dropped, and rows keep their numbers" with
       row 6, respondent "ann", question "b": "x"
 
     """
-  expect_report(gate, ",,\n\n ,\nid,a,b\n,,\nann,n,x\n", report)
+  with_inputs(gate, ",,\n\n ,\nid,a,b\n,,\nann,n,x\n", () => expect_report(command, report))
 }
