@@ -65,9 +65,9 @@ claim before file_trees.save_tree_with(_, options, _) {
   not options.replace_target and not options.allow_empty_target
 }
 
-data Outputs { questionnaire: Text, responses: Text, report: Text, warnings: List<Text> }
+pub data Outputs { questionnaire: Text, responses: Text, report: Text, warnings: List<Text> }
 
-fn convert(questionnaire_source: Str, responses_source: Str, code: Code? = none) -> Outputs {
+pub fn convert(questionnaire_source: Str, responses_source: Str, code: Code? = none) -> Outputs {
   // The same answers lead through the same questions, in the same order, in both files.
   claim if succeeds {
     questionnaire.decode(questionnaire_source) returns written

@@ -3,20 +3,15 @@
 import csv
 import json
 import random
-import server/scenarios {
-  CommandResult, check_all_or_nothing, check_concurrent, read_file, run_command, start_command,
-  write_file,
-}
-import ./expected
-import ./model
-import ./samples { Sample, SmallQuestion }
+import server/scenarios { CommandResult, read_file, run_command, write_file }
+import ./samples { Sample }
 
-const example_questions: [u8] = embed "../example/questionnaire.json"
-const example_responses: [u8] = embed "../example/responses.csv"
-const command = "q.json r.csv --out new"
+pub const example_questions: [u8] = embed "../example/questionnaire.json"
+pub const example_responses: [u8] = embed "../example/responses.csv"
+pub const command = "q.json r.csv --out new"
 
 // Runs the scene on a machine that has these as q.json and r.csv.
-fn with_inputs(questions: [u8], responses: [u8], scene: fn()) {
+pub fn with_inputs(questions: [u8], responses: [u8], scene: fn()) {
   scenarios.run(main, autostart: false, () => {
     write_file("q.json", questions)
     write_file("r.csv", responses)
@@ -24,15 +19,15 @@ fn with_inputs(questions: [u8], responses: [u8], scene: fn()) {
   })
 }
 
-fn with_example(scene: fn()) { with_inputs(example_questions, example_responses, scene) }
+pub fn with_example(scene: fn()) { with_inputs(example_questions, example_responses, scene) }
 
 // Expects the run to succeed, and to print and save this report.
-fn expect_report(arguments: Str, report: Str, warnings: Str = "") {
+pub fn expect_report(arguments: Str, report: Str, warnings: Str = "") {
   expect run_command(arguments) == CommandResult { stdout: report, stderr: warnings }
   expect read_file("new/report.txt") == report
 }
 
-fn expect_refusal(arguments: Str, exit_code: u8, message: Str) {
+pub fn expect_refusal(arguments: Str, exit_code: u8, message: Str) {
   expect run_command(arguments) == CommandResult { exit_code, stderr: "survey-jumps: {message}\n" }
   expect read_file("new/questionnaire.json") is none
 }
@@ -55,16 +50,6 @@ test "the example is converted" with scenarios {
     expect read_file("new/responses.csv")?.contains(
       "\nbo,yes,answered,bike,answered,,not_asked,,not_asked,,not_asked,,skipped,Too hilly,answered\n"
     ) == true
-  })
-}
-
-test "each output is saved whole, under its own name" with scenarios {
-  outputs = convert(example_questions.utf8_lossy(), example_responses.utf8_lossy())
-  with_example(() => {
-    expect run_command(command).exit_code == 0
-    expect read_file("new/questionnaire.json") == outputs.questionnaire
-    expect read_file("new/responses.csv") == outputs.responses
-    expect read_file("new/report.txt") == outputs.report
   })
 }
 
@@ -92,49 +77,6 @@ test "an id that another question's status needs is the questionnaire's mistake"
   })
 }
 
-test "input that can't be read exits with 2" with scenarios {
-  with_example(() => {
-    expect run_command("q.json r.csv").exit_code == 2
-    expect_refusal("q.json x -o new", 2, `"x": no such file or folder`)
-    write_file("r.csv", concat([example_responses, [0xe9]]))
-    expect_refusal(command, 2, `"r.csv": it isn't UTF-8 text`)
-  })
-}
-
-test "nothing is overwritten" with scenarios {
-  with_example(() => {
-    write_file("kept/responses.csv", example_responses)
-    expect_refusal("q.json kept/responses.csv -o kept", 3, "kept: it already exists")
-    expect_refusal("q.json r.csv -o r.csv", 3, "r.csv: it already exists")
-    expect read_file(each("r.csv", "kept/responses.csv")) == example_responses.utf8()
-  })
-}
-
-test "an answer can't control the terminal" with scenarios {
-  with_example(() => {
-    write_file("r.csv", concat([example_responses, "di,no,\u{1b}[2J\u{9b}2J,,,,,\n"]))
-    expect run_command(command).stdout.ends_with(`"\u001b[2J` + "\u{fffd}2J\"\n")
-  })
-}
-
-test "a conversion exits with 0 even if nobody reads the printed report" with scenarios {
-  with_example(() => {
-    process = start_command(command)
-    process.close_output()
-    expect process.wait_for_exit(10s) == 0
-    expect process.stderr() == ""
-    expect read_file("new/report.txt")?.contains("Stranded answers: 1") == true
-  })
-}
-
-test "whatever fails, all the files are written or none" with scenarios {
-  with_example(() => check_all_or_nothing(command))
-}
-
-test "two runs at once act as if one ran after the other" with scenarios {
-  with_example(() => check_concurrent(command, command, busy: ["it's busy"]))
-}
-
 // Changes one byte, or cuts the file short there.
 fn damaged(original: [u8], position: u16, new_byte: u8?) -> Text {
   var bytes = copy original
@@ -152,50 +94,6 @@ test "damaged input is converted or refused, with no panic" (position: u16, new_
     example_questions.utf8_lossy(),
     damaged(example_responses, position, new_byte),
   ) catch _ {}
-}
-
-// `paths` has the ids of the questions that each person was asked.
-fn check_questionnaire(written: Str, sample: Sample, paths: [List<Text>]) {
-  converted = json.parse(written)
-  for person, cells in sample.rows {
-    expect model.new_tool_asks(converted, cells) == paths[person]
-  }
-
-  expect converted.at("title").opt_text() == sample.survey.title
-  expect converted.at("questions").items().count() == sample.survey.questions.size
-  for at, question in sample.survey.questions {
-    new = converted.at("questions").item(at)
-    expect new.at("id").text() == question.id and new.at("text").text() == question.text
-    expect new.at("required").bool() == question.required
-    expect new.get("choices").map(list => list.decode<List<Text>>()) == question.choices
-    expect new.get("number").map(range => range.decode<model.Limits>()) == question.number
-    expect new.at("tick_all").opt_bool() == question.tick_all and new.get("rules") is none
-    expect model.typed_in(new.at("show_in_words").text()) == new.at("show").json()
-    expect (new.at("show").as_text() == "never") == paths.all(path => not path.has(question.id))
-  }
-}
-
-fn check_against_model(sample: Sample) {
-  outputs = convert(json.encode(sample.survey), sample.sheet(), sample.code)
-  paths = sample.rows.map(cells => model.old_tool_asks(sample.survey.questions, cells))
-  check_questionnaire(outputs.questionnaire, sample, paths)
-  expect csv.rows(outputs.responses, ',') == expected.sheet(sample, paths)
-  expect outputs.report == expected.report(sample, paths)
-  expect outputs.warnings.size == sample.survey.questions.count(
-    question => sample.code is some(code) and question.offers(code)
-  )
-}
-
-test "all three outputs agree with a model of both tools" (questions: [SmallQuestion; 5]) {
-  check_against_model(samples.exhaustive(questions))
-}
-
-test "they agree with it on longer surveys, shuffled columns and awkward text" (seed: u64) {
-  check_against_model(samples.awkward(seed))
-}
-
-test "they agree with it when the sheet has a code for its empty answers" (seed: u64) {
-  check_against_model(samples.coded(seed))
 }
 
 const retirement = `
@@ -347,37 +245,6 @@ test "a covered rule, and a next that no ticks are left for, lead nowhere" with 
 
     """
   with_inputs(pets, responses, () => expect_report(command, report))
-}
-
-const hours = `
-  {"questions": [
-    {"id": "works", "text": "Do you work?", "choices": ["yes", "no"], "jumps": {"no": "end"}},
-    {"id": "hours", "text": "Hours?", "number": {"min": 1, "max": 99}, "required": true},
-    {"id": "days", "text": "Which days?", "choices": ["mon", "tue"], "tick_all": true}
-  ]}
-  `
-
-test "a number or ticks that aren't allowed are just stranded off the path" with scenarios {
-  responses = """
-    id,works,hours,days
-    a,no,lots,mon;mon;sun
-    b,yes,,tue;mon
-    c,yes,40,tue;mon
-
-    """
-  report = """
-    Converted 3 questions and 3 responses.
-    Other columns, copied unchanged: "id"
-
-    Unreachable questions: none
-
-    Stranded answers: 3
-      row 2, respondent "a", question "hours": "lots"
-      row 2, respondent "a", question "days": "mon;mon;sun"
-      row 3, respondent "b", question "days": "tue;mon"
-
-    """
-  with_inputs(hours, responses, () => expect_report(command, report))
 }
 
 test "each row with a number that isn't allowed on its path is named" with scenarios {
@@ -562,13 +429,6 @@ test "an answer that isn't the given code is still refused on the path" with sce
   })
 }
 
-test "a blank missing code is a wrong command line" with scenarios {
-  with_example(() => {
-    option = each("--missing ' '", "--missing ''", "--missing=", "--missing '\t\u{a0}'")
-    expect_refusal("{command} {option}", 2, "--missing: can't be blank (see --help)")
-  })
-}
-
 test "the example converts alike with a code in its empty cells" with scenarios {
   (option, code) = each(("--missing NA", "NA"), ("--missing -", "-"), ("--missing=-NA", "-NA"))
   plain = convert(example_questions.utf8_lossy(), example_responses.utf8_lossy())
@@ -624,7 +484,7 @@ test "a question that offers the missing code keeps it as an answer, with a warn
   })
 }
 
-const free_text = `{"questions": [{"id": "a", "text": "A?"}, {"id": "b", "text": "B?"}]}`
+pub const free_text = `{"questions": [{"id": "a", "text": "A?"}, {"id": "b", "text": "B?"}]}`
 
 test "a row that repeats the header is refused" with scenarios {
   (responses, row) = each(
@@ -660,44 +520,6 @@ test "a row that differs from the header in any cell is a response" {
 
 test "a byte-order mark is ignored only at the start of a row" {
   expect convert(free_text, "id,a,b\nid,\u{feff}a,b\n").report.contains(" 1 response.")
-}
-
-const missing_twice = "--missing was given more than once (see --help)"
-
-test "a second missing code is a wrong command line" with scenarios {
-  with_inputs(free_text, "id,a,b\nann,NA,-99\n", () => {
-    expect_refusal("{command} --missing NA --missing=-99", 2, missing_twice)
-  })
-}
-
-test "no missing code is dropped, in any form or place, even if it's the same" with scenarios {
-  forms = ["--missing NA", "--missing=NA", "--missing -99"]
-  (first, second) = (forms[each(0..3)], forms[each(0..3)])
-  arguments = each(
-    "{command} {first} {second}",
-    "{first} {command} {second}",
-    "q.json {first} r.csv {second} -o new {first}",
-  )
-  with_example(() => expect_refusal(arguments, 2, missing_twice))
-}
-
-test "the last --out still counts" with scenarios {
-  with_example(() => {
-    expect run_command("--out first {command} --missing NA").exit_code == 0
-    expect read_file("first/report.txt") is none and read_file("new/report.txt") is not none
-  })
-}
-
-test "a code or a file that's spelled like --missing isn't a second one" with scenarios {
-  with_example(() => {
-    write_file("--missing", example_responses)
-    arguments = each(
-      "{command} --missing=--missing",
-      "q.json r.csv --out=--missing=new --missing NA",
-      "--missing NA -o new -- q.json --missing",
-    )
-    expect run_command(arguments).exit_code == 0
-  })
 }
 
 test "the saved report says where the code was kept as an answer" with scenarios {
@@ -754,7 +576,7 @@ test "a kept code is counted on the path and off it, in the questionnaire's orde
   })
 }
 
-const gate = `
+pub const gate = `
   {"questions": [
     {"id": "a", "text": "A?", "choices": ["y", "n"], "jumps": {"n": "end"}},
     {"id": "b", "text": "B?"}
