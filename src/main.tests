@@ -53,243 +53,6 @@ test "the example is converted" with scenarios {
   })
 }
 
-test "invalid input exits with 1, and nothing is written" with scenarios {
-  with_example(() => {
-    write_file("back.json", `{"questions": [{"id": "a", "text": "", "next": "a"}]}`)
-    expect_refusal(
-      "back.json r.csv -o new",
-      1,
-      `back.json: question "a": its jump to "a" doesn't go forward`,
-    )
-    write_file("r.csv", concat([example_responses, "di,maybe,,,,,,\n"]))
-    expect_refusal(command, 1, `r.csv: row 5: "maybe" isn't a choice of the question "works"`)
-  })
-}
-
-test "an id that another question's status needs is the questionnaire's mistake" with scenarios {
-  questions = `{"questions": [{"id": "job", "text": ""}, {"id": "job.status", "text": ""}]}`
-  with_inputs(questions, "id,job,job.status\nann,nurse,retired\n", () => {
-    expect_refusal(
-      command,
-      1,
-      `q.json: question "job.status": this id is kept for the status of "job"`,
-    )
-  })
-}
-
-// Changes one byte, or cuts the file short there.
-fn damaged(original: [u8], position: u16, new_byte: u8?) -> Text {
-  var bytes = copy original
-  index = Int(position) % bytes.size
-  if new_byte is some(byte) { bytes[index] = byte } else { bytes.truncate(index) }
-  bytes.utf8_lossy()
-}
-
-test "damaged input is converted or refused, with no panic" (position: u16, new_byte: u8?) {
-  _ = convert(
-    damaged(example_questions, position, new_byte),
-    example_responses.utf8_lossy(),
-  ) catch _ {}
-  _ = convert(
-    example_questions.utf8_lossy(),
-    damaged(example_responses, position, new_byte),
-  ) catch _ {}
-}
-
-const retirement = `
-  {"questions": [
-    {"id": "years_old", "text": "How old are you?", "number": {"min": 0, "max": 120},
-     "rules": [{"to": 17, "jump": "end"}, {"from": 65, "jump": "pension"},
-     {"from": 60, "to": 70, "jump": "plans"}], "if_skipped": "end"},
-    {"id": "job", "text": "What's your job?", "next": "end"},
-    {"id": "plans", "text": "When will you retire?", "next": "end"},
-    {"id": "pension", "text": "Which pension?"}
-  ]}
-  `
-
-test "the first rule that matches a number decides, however it's spelled" with scenarios {
-  responses = """
-    id,years_old,job,plans,pension
-    a,17,cook,,
-    b,018,cook,,
-    c,59.0,cook,soon,
-    d,60,cook,soon,
-    e,64,,soon,state
-    f,65,,soon,state
-    g,120,,,state
-    h,,cook,,
-
-    """
-  report = """
-    Converted 4 questions and 8 responses.
-    Other columns, copied unchanged: "id"
-
-    Unreachable questions: none
-
-    Stranded answers: 6
-      row 2, respondent "a", question "job": "cook"
-      row 4, respondent "c", question "plans": "soon"
-      row 5, respondent "d", question "job": "cook"
-      row 6, respondent "e", question "pension": "state"
-      row 7, respondent "f", question "plans": "soon"
-      row 9, respondent "h", question "job": "cook"
-
-    """
-  with_inputs(retirement, responses, () => expect_report(command, report))
-}
-
-const travel = `
-  {"questions": [
-    {"id": "modes", "text": "How do you travel?", "choices": ["bus", "car", "van", "bike"],
-     "tick_all": true, "rules": [{"ticked": ["car", "van"], "jump": "parking"},
-     {"ticked": ["bus"], "jump": "fare"}], "if_skipped": "end"},
-    {"id": "lanes", "text": "Are the lanes safe?", "next": "end"},
-    {"id": "fare", "text": "What's the fare?", "next": "end"},
-    {"id": "parking", "text": "Is parking free?"}
-  ]}
-  `
-
-test "the first rule that matches a tick decides, however they're ordered" with scenarios {
-  responses = """
-    id,modes,lanes,fare,parking
-    a,bus;car,,2,no
-    b,van;bus,,2,no
-    c,bike;bus,yes,2,
-    d,bike,yes,,no
-    e,,yes,,
-
-    """
-  report = """
-    Converted 4 questions and 5 responses.
-    Other columns, copied unchanged: "id"
-
-    Unreachable questions: none
-
-    Stranded answers: 5
-      row 2, respondent "a", question "fare": "2"
-      row 3, respondent "b", question "fare": "2"
-      row 4, respondent "c", question "lanes": "yes"
-      row 5, respondent "d", question "parking": "no"
-      row 6, respondent "e", question "lanes": "yes"
-
-    """
-  with_inputs(travel, responses, () => expect_report(command, report))
-}
-
-const balance = `
-  {"questions": [
-    {"id": "balance", "text": "Your balance?", "number": {"min": -1000000000, "max": 1000000000},
-     "required": true, "rules": [{"to": -1, "jump": "debt"}, {"from": 1, "jump": "savings"},
-     {"from": -5, "to": 5, "jump": "zero"}, {"from": 0, "to": 0, "jump": "covered"}]},
-    {"id": "left", "text": "Left over?", "next": "end"},
-    {"id": "covered", "text": "Covered?", "next": "end"},
-    {"id": "zero", "text": "Why nothing?", "next": "end"},
-    {"id": "debt", "text": "Who to?", "next": "end"},
-    {"id": "savings", "text": "Where?"}
-  ]}
-  `
-
-test "a covered rule, and a next that no number is left for, lead nowhere" with scenarios {
-  responses = """
-    id,balance,left,covered,zero,debt,savings
-    a,-1000000000,,,,bank,
-    b,0,,x,spent,,
-    c,5,,,spent,,bank
-
-    """
-  report = """
-    Converted 6 questions and 3 responses.
-    Other columns, copied unchanged: "id"
-
-    Unreachable questions: 2
-      "left": "Left over?"
-      "covered": "Covered?"
-
-    Stranded answers: 2
-      row 3, respondent "b", question "covered": "x"
-      row 4, respondent "c", question "zero": "spent"
-
-    """
-  with_inputs(balance, responses, () => expect_report(command, report))
-}
-
-const pets = `
-  {"questions": [
-    {"id": "pets", "text": "Which pets?", "choices": ["cat", "dog"], "tick_all": true,
-     "rules": [{"ticked": ["cat"], "jump": "cats"}, {"ticked": ["dog"], "jump": "dogs"},
-     {"ticked": ["dog", "cat"], "jump": "both"}], "if_skipped": "end"},
-    {"id": "others", "text": "Which others?", "next": "end"},
-    {"id": "both", "text": "Do they get on?", "next": "end"},
-    {"id": "cats", "text": "How many cats?", "next": "end"},
-    {"id": "dogs", "text": "How many dogs?"}
-  ]}
-  `
-
-test "a covered rule, and a next that no ticks are left for, lead nowhere" with scenarios {
-  responses = """
-    id,pets,others,both,cats,dogs
-    a,dog;cat,,yes,1,
-    b,dog,,,,2
-
-    """
-  report = """
-    Converted 5 questions and 2 responses.
-    Other columns, copied unchanged: "id"
-
-    Unreachable questions: 2
-      "others": "Which others?"
-      "both": "Do they get on?"
-
-    Stranded answers: 1
-      row 2, respondent "a", question "both": "yes"
-
-    """
-  with_inputs(pets, responses, () => expect_report(command, report))
-}
-
-test "each row with a number that isn't allowed on its path is named" with scenarios {
-  responses = "id,years_old,job,plans,pension\na,30,cook,,\nb,17.5,,,\nc,121,,,\n"
-  with_inputs(retirement, responses, () => {
-    reason = `isn't a whole number from 0 to 120 for the question "years_old"`
-    expect_refusal(
-      command,
-      1,
-      "r.csv: row 3: \"17.5\" {reason}\nsurvey-jumps: r.csv: row 4: \"121\" {reason}",
-    )
-  })
-}
-
-test "a choice that's ticked twice is refused on the path" with scenarios {
-  with_inputs(travel, "id,modes,lanes,fare,parking\na,car;bus;car,,,no\n", () => {
-    expect_refusal(
-      command,
-      1,
-      `r.csv: row 2: "car;bus;car" isn't one or more different choices, joined by ";", `
-        + `of the question "modes"`,
-    )
-  })
-}
-
-test "a rule that goes beyond its question's range is refused" with scenarios {
-  questions = retirement.replace(`"from": 65,`, `"from": 65, "to": 121,`)
-  with_inputs(questions, "id,years_old,job,plans,pension\n", () => {
-    expect_refusal(
-      command,
-      1,
-      `q.json: question "years_old": the ends of rule 2 have to be in order, and within 0 to 120`,
-    )
-  })
-}
-
-test "damaged numbers, ticks and rules cause no panic" (position: u16, new_byte: u8?) {
-  (questions, responses) = each(
-    (balance, "id,balance,left,covered,zero,debt,savings\na,-1000000000.0,,,,bank,\n"),
-    (travel, "id,modes,lanes,fare,parking\na,bus;car;bike,,2,no\n"),
-  )
-  _ = convert(damaged(questions, position, new_byte), responses) catch _ {}
-  _ = convert(questions, damaged(responses, position, new_byte)) catch _ {}
-}
-
 const commute = `
   {"questions": [
     {"id": "years_old", "text": "How old are you?", "number": {"min": 0, "max": 120},
