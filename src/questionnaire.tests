@@ -81,6 +81,7 @@ test "a misspelled field, or two jumps for one choice, is refused" {
 
 test "a byte-order mark is ignored" {
   expect parse("\u{feff}" + `{"questions": []}`).questions.is_empty()
+  expect parse("\u{feff}\u{feff}" + `{"questions": []}`).questions.is_empty()
 }
 
 const age = `"number": {"min": 0, "max": 120}`

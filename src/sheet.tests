@@ -93,12 +93,29 @@ test "damaged CSV is refused" {
   expect refusals("id,car,make\n1,no,\"a") == ["a quote isn't closed, on line 2"]
 }
 
+test "a row with a cell too many is refused for that, whatever else is wrong with it" {
+  expect refusals("id,car,make\n1,no,,{each("a\"b", "\"a")}\n")
+    == ["a row has a different number of cells than the header, on line 2"]
+}
+
 test "a repeated header is named along with the sheet's other faults" {
   expect refusals("id,car,make\n1,Yes,\nid,car,make\n")
     == [`row 2: "Yes" isn't a choice of the question "car"`, "row 3 repeats the header"]
   expect refusals("id,car,make\n{each("id", "\u{feff}\"id\"")},car,make\n1,no\n") == [
     "row 2 repeats the header",
     "a row has a different number of cells than the header, on line 3",
+  ]
+}
+
+test "in a damaged sheet, the repeated headers and the first fault are named, but no answer" {
+  expect refusals("id,car,make\n1,Yes,\nid,car,make\n1,no\nid,car,make\n") == [
+    "row 3 repeats the header",
+    "a row has a different number of cells than the header, on line 4",
+  ]
+  expect refusals("id,car,make\n\u{feff}\"1\",no,\nid,car,make\n1,no\n") == [
+    "row 3 repeats the header",
+    "an unquoted cell contains a quote, on line 2"
+      + " (put the whole cell in quotes, and double any quote inside it)",
   ]
 }
 

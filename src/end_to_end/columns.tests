@@ -44,3 +44,13 @@ test "whichever question has more columns, wherever they are, it's named once" (
   expect refusals(sample, sample.sheet())
     == ["there's more than one column for the question {json.quote(question.id)}"]
 }
+
+test "a column can't have the heading of a question's status" with scenarios {
+  with_inputs(gate, "id,a,b,b.status\nann,y,x,done\n", () => {
+    expect_refusal(
+      command,
+      1,
+      `r.csv: the column "b.status" has the name that a question's status needs`,
+    )
+  })
+}

@@ -1,6 +1,9 @@
 // The options, and the files that the command line names.
 import server/scenarios { read_file, run_command, write_file }
-import ../main { command, example_responses, expect_refusal, free_text, with_example, with_inputs }
+import ../main {
+  command, example_responses, expect_refusal, expect_report, free_text, gate, with_example,
+  with_inputs,
+}
 
 test "input that can't be read exits with 2" with scenarios {
   with_example(() => {
@@ -15,6 +18,23 @@ test "the last --out still counts" with scenarios {
   with_example(() => {
     expect run_command("--out first {command} --missing NA").exit_code == 0
     expect read_file("first/report.txt") is none and read_file("new/report.txt") is not none
+  })
+}
+
+test "an earlier --out is ignored even if it's taken" with scenarios {
+  report = """
+    Converted 2 questions and 1 response.
+    Other columns, copied unchanged: "id"
+
+    Unreachable questions: none
+
+    Stranded answers: none
+
+    """
+  with_inputs(gate, "id,a,b\nann,y,x\n", () => {
+    write_file("taken/keep.txt", "mine\n")
+    expect_report("q.json r.csv --out taken --out new", report)
+    expect read_file("taken/keep.txt") == "mine\n"
   })
 }
 

@@ -30,6 +30,13 @@ test "a row that repeats the header is refused" with scenarios {
   })
 }
 
+test "a repeated header is named just for that, and not for its answers" with scenarios {
+  header = "\u{feff}\"id\",\"a\",\"b\"\r\n"
+  with_inputs(gate, "{header}ann,y,x\r\n{header}bo,n,\r\n", () => {
+    expect_refusal(command, 1, "r.csv: row 3 repeats the header")
+  })
+}
+
 test "wherever exports are joined, each later header is named, and nothing else is" (seed: u64) {
   sample = samples.coded(seed)
   (responses, rows) = sample.joined_exports(seed)

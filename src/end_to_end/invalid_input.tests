@@ -19,6 +19,15 @@ test "invalid input exits with 1, and nothing is written" with scenarios {
   })
 }
 
+test "a jump back to an earlier question is refused" with scenarios {
+  questions = `
+    {"questions": [{"id": "first", "text": "A?"}, {"id": "second", "text": "B?", "next": "first"}]}
+    `
+  with_inputs(questions, "id,first,second\nann,x,y\n", () => {
+    expect_refusal(command, 1, `q.json: question "second": its jump to "first" doesn't go forward`)
+  })
+}
+
 test "an id that another question's status needs is the questionnaire's mistake" with scenarios {
   questions = `{"questions": [{"id": "job", "text": ""}, {"id": "job.status", "text": ""}]}`
   with_inputs(questions, "id,job,job.status\nann,nurse,retired\n", () => {

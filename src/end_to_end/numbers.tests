@@ -103,3 +103,15 @@ test "a covered rule, and a next that no number is left for, lead nowhere" with 
     """
   with_inputs(balance, responses, () => expect_report(command, report))
 }
+
+test "a field that's repeated in a rule is named by its position" with scenarios {
+  questions = `
+    {"questions": [
+      {"id": "age", "text": "Age?", "number": {"min": 0, "max": 120},
+       "rules": [{"to": 3, "to": 4, "jump": "end"}]}
+    ]}
+    `
+  with_inputs(questions, "id,age\nann,30\n", () => {
+    expect_refusal(command, 1, `q.json: "questions[0].rules[0].to": appears twice`)
+  })
+}

@@ -3,7 +3,8 @@ import server/scenarios {
   check_all_or_nothing, check_concurrent, read_file, run_command, write_file,
 }
 import ../main {
-  command, convert, example_questions, example_responses, expect_refusal, with_example,
+  command, convert, example_questions, example_responses, expect_refusal, gate, with_example,
+  with_inputs,
 }
 
 test "each output is saved whole, under its own name" with scenarios {
@@ -22,6 +23,14 @@ test "nothing is overwritten" with scenarios {
     expect_refusal("q.json kept/responses.csv -o kept", 3, "kept: it already exists")
     expect_refusal("q.json r.csv -o r.csv", 3, "r.csv: it already exists")
     expect read_file(each("r.csv", "kept/responses.csv")) == example_responses.utf8()
+  })
+}
+
+test "a folder that has only other files isn't added to" with scenarios {
+  with_inputs(gate, "id,a,b\nann,y,x\n", () => {
+    write_file("new/keep.txt", "mine\n")
+    expect_refusal(command, 3, "new: it already exists")
+    expect read_file("new/keep.txt") == "mine\n"
   })
 }
 
