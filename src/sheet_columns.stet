@@ -1,0 +1,63 @@
+// Finds each question's column in the old sheet.
+part of sheet
+
+// Which of the old sheet's columns has each question, and which have something else.
+data Columns { questions: List<Size>, others: List<Size> }
+
+fn find_columns(survey: Questionnaire, names: [Text]) -> Columns {
+  claim if succeeds {
+    result.questions.size == survey.questions.size and every at, column in result.questions {
+      column < names.size and names[column] == survey.questions[at].id
+    }
+  }
+
+  claim if succeeds { has_one_column_each(survey, names) }
+  claim if succeeds {
+    result.others.size > 0
+      and result.others.map(column => Int(column)) == non_questions(survey, names)
+  }
+
+  ids = Set.of(survey.questions.map(question => question.id))
+  first = names.first() else fail invalid("there's no header row")
+  var by_id = Map<Text, Size>(), others = List<Size>(), repeated = Set<Text>()
+  prove every name in names { ids.has(name) == is_question(survey, name) }
+  for column, name in names {
+    invariant others.map(each => Int(each))
+      == range_list(0, column).filter(each => not is_question(survey, names[each]))
+    invariant column == 0 or ids.has(first) or others.size > 0
+    invariant every id, at in by_id { at < names.size and names[at] == id }
+    invariant if repeated.is_empty() {
+      every question in survey.questions {
+        names[..column].count(each => each == question.id) == Int(by_id.has(question.id))
+      }
+    }
+
+    if by_id.has(name) { repeated.add(name) }
+    if ids.has(name) { by_id[name] = column } else { others.push(column) }
+  }
+
+  if not repeated.is_empty() {
+    fail InvalidResponses {
+      messages: repeated.map(
+        id => "there's more than one column for the question {json.quote(id)}"
+      ),
+    }
+  }
+
+  if ids.has(first) {
+    fail invalid(
+      "the first column has to name the respondent, but is the question {json.quote(first)}"
+    )
+  }
+
+  // Reading a missing column as blank would turn every answer in a misspelled one into a skip.
+  absent = ids.filter_map(id => if by_id.has(id) {
+    none
+  } else {
+    "there's no column for the question {json.quote(id)}"
+  })
+
+  if not absent.is_empty() { fail InvalidResponses { messages: absent } }
+
+  Columns { questions: survey.questions.map(question => by_id[question.id]), others }
+}
