@@ -8,21 +8,21 @@ pub type Code = Text where not it.is_blank(), "can't be blank"
 
 // Whether this cell has the code in place of an answer.
 pub spec fn is_missing(question: Question, code: Code?, cell: Text) -> Bool {
-  code is some(text) and cell == text and not is_own_answer(question, cell)
+  code is some(text) and cell == text and not is_offered(question, cell)
 }
 
 // Whether this cell is the code, under a question where that stays an answer.
 pub spec fn is_kept(question: Question, code: Code?, cell: Text) -> Bool {
-  code is some(text) and cell == text and is_own_answer(question, cell)
+  code is some(text) and cell == text and is_offered(question, cell)
 }
 
 // Whether the question offers this answer, as a choice, as ticks or as a number in its range.
-pub spec fn is_own_answer(question: Question, cell: Text) -> Bool {
+pub spec fn is_offered(question: Question, cell: Text) -> Bool {
   question.kind is not :free_text and is_allowed(question, cell)
 }
 
 fn offers(question: Question, code: Code) -> Bool {
-  claim result == is_own_answer(question, code)
+  claim result == is_offered(question, code)
 
   match question.kind {
     :free_text => false
@@ -35,7 +35,7 @@ fn offers(question: Question, code: Code) -> Bool {
 // Returns the positions of the questions under which the code can't be told from an answer.
 pub fn offered_at(questions: [Question], code: Code) -> List<Size> {
   claim every at in result { at < questions.size }
-  claim every at, question in questions { result.has(at) == is_own_answer(question, code) }
+  claim every at, question in questions { result.has(at) == is_offered(question, code) }
   claim every later in 1..result.size { result[later - 1] < result[later] }
 
   var positions = List<Size>()
@@ -90,7 +90,7 @@ pub fn clear(
   // Nothing else is changed, and no answer that a question offers is lost.
   claim if code is none { cells == old cells }
   claim every at, cell in old cells {
-    if cell != code or is_own_answer(questions[at], cell) { cells[at] == cell }
+    if cell != code or is_offered(questions[at], cell) { cells[at] == cell }
   }
 
   text = code else return 0
