@@ -112,16 +112,17 @@ pub fn convert(questionnaire_source: Str, responses_source: Str, code: Code? = n
       and sheet.convert(parsed, responses_source, code) returns responses
       and result.responses == responses.sheet
       and (every each in responses.stranded { result.report.contains(report.stranded_line(each)) })
-      and result.report == report.to_text(parsed, responses, code)
+      and result.report == report.to_text(parsed, responses)
   }
 
   // The report names each question that offers the code, with the sheet's count for it.
   claim if succeeds and code is some(text) {
     questionnaire.parse(questionnaire_source) returns parsed
       and sheet.convert(parsed, responses_source, code) returns responses
-      and every at in missing.offered_at(parsed.questions, text) {
-        result.report.contains(report.kept_line(parsed.questions[at], responses.kept_counts[at]))
-      }
+      and responses.tally is some(tally)
+      and tally.code == text
+      and tally.is_for(parsed.questions)
+      and every each in tally.kept { result.report.contains(report.kept_line(each)) }
   }
 
   survey = questionnaire.parse(questionnaire_source)
@@ -154,9 +155,9 @@ pub fn convert(questionnaire_source: Str, responses_source: Str, code: Code? = n
 
   Outputs {
     questionnaire: exported,
-    report: report.to_text(survey, converted, code),
+    report: report.to_text(survey, converted),
     responses: take converted.sheet,
-    warnings: missing.warnings(survey.questions, code),
+    warnings: converted.tally?.warnings() else [],
   }
 }
 

@@ -33,7 +33,7 @@ fn offers(question: Question, code: Code) -> Bool {
 }
 
 // Returns the positions of the questions under which the code can't be told from an answer.
-pub fn offered_at(questions: [Question], code: Code) -> List<Size> {
+fn offered_at(questions: [Question], code: Code) -> List<Size> {
   claim every at in result { at < questions.size }
   claim every at, question in questions { result.has(at) == is_offered(question, code) }
   claim every later in 1..result.size { result[later - 1] < result[later] }
@@ -44,13 +44,6 @@ pub fn offered_at(questions: [Question], code: Code) -> List<Size> {
   }
 
   positions
-}
-
-// Names each of those questions.
-pub fn warnings(questions: [Question], code: Code?) -> List<Text> {
-  text = code else return []
-  reason = "{json.quote(text)} is one of its answers, so it isn't read as blank there"
-  offered_at(questions, text).map(at => "question {json.quote(questions[at].id)}: {reason}")
 }
 
 // A cell for each question, as they're read.
@@ -71,39 +64,62 @@ pub spec fn count_in(questions: [Question], code: Code?, cells: [Text]) -> Int {
   range_list(0, cells.size).count(at => is_missing(questions[at], code, cells[at]))
 }
 
-// Empties each cell that has the code in place of an answer, and returns how many there were. Where
-// a question offers the code, someone may really have given it, so it's left alone, and added to
-// that question's count in `kept_counts`.
-pub fn clear(
-  questions: [Question],
-  code: Code?,
-  edit cells: List<Text>,
-  edit kept_counts: List<Int>,
-) -> Int {
-  require cells.size == questions.size, kept_counts.size == questions.size
-  claim cells == as_read(questions, code, old cells)
-  claim result == count_in(questions, code, old cells)
-  claim kept_counts.size == questions.size and every at, cell in old cells {
-    kept_counts[at] == (old kept_counts)[at] + Int(is_kept(questions[at], code, cell))
+// The question at position `at` offers the code, and `count` of its cells kept it as an answer.
+pub data Kept { at: Size, id: Text, count: Int = 0 }
+
+// What became of the code in a sheet: how many cells were read as blank, and where it was kept.
+pub data Tally { code: Code, blank_count: Int = 0, kept: List<Kept> }
+
+// Whether `kept` has just the questions that offer the code, each once and in order.
+pub spec fn Tally.is_for(self, questions: [Question]) -> Bool {
+  (every each in @kept {
+    each.at < questions.size and each.id == questions[each.at].id
+  })
+    and (every at, question in questions {
+      is_offered(question, @code) == any each in @kept { each.at == at }
+    })
+    and every later in 1..@kept.size { @kept[later - 1].at < @kept[later].at }
+}
+
+pub fn Tally.new(questions: [Question], code: Code) -> Tally {
+  claim result.code == code and result.is_for(questions)
+  claim result.blank_count == 0 and every each in result.kept { each.count == 0 }
+
+  Tally { code, kept: offered_at(questions, code).map(at => Kept { at, id: questions[at].id }) }
+}
+
+// Counts the code in one person's cells, and empties each that has it in place of an answer. Where
+// a question offers the code, someone may really have given it, so it's left alone.
+pub fn Tally.clear_codes(edit self, questions: [Question], edit cells: List<Text>) {
+  require cells.size == questions.size
+  proved require @is_for(questions)
+  claim @code == old @code and @is_for(questions)
+  claim cells == as_read(questions, @code, old cells)
+  claim @blank_count == old @blank_count + count_in(questions, @code, old cells)
+  claim @kept.size == (old @kept).size and every index, before in old @kept {
+    @kept[index].at == before.at
+      and @kept[index].count
+        == before.count + Int(is_kept(questions[before.at], @code, (old cells)[before.at]))
   }
 
   // Nothing else is changed, and no answer that a question offers is lost.
-  claim if code is none { cells == old cells }
   claim every at, cell in old cells {
-    if cell != code or is_offered(questions[at], cell) { cells[at] == cell }
+    if cell != @code or is_offered(questions[at], cell) { cells[at] == cell }
   }
 
-  text = code else return 0
-  var count = 0
+  for edit each in @kept {
+    if cells[each.at] == @code { each.count += 1 }
+  }
+
   for at, question in questions {
-    if cells[at] != text { continue }
-    if offers(question, text) {
-      kept_counts[at] += 1
-    } else {
-      cells[at].clear()
-      count += 1
-    }
+    if cells[at] != @code or offers(question, @code) { continue }
+    cells[at].clear()
+    @blank_count += 1
   }
+}
 
-  count
+// Names each question that offers the code.
+pub fn Tally.warnings(self) -> List<Text> {
+  reason = "{json.quote(@code)} is one of its answers, so it isn't read as blank there"
+  @kept.map(each => "question {json.quote(each.id)}: {reason}")
 }

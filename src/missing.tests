@@ -10,24 +10,23 @@ const kinds = `
   `
 
 // Puts this cell under each kind of question, and returns the ids of those that read it as blank.
-fn blank_under(code: Code?, cell: Text) -> List<Text> {
+fn blank_under(code: Code, cell: Text) -> List<Text> {
   questions = questionnaire.parse(kinds).questions
-  var cells = List.filled(questions.size, cell), ids = List<Text>()
-  var kept_counts = List.filled(questions.size, 0)
-  count = clear(questions, code, edit cells, edit kept_counts)
+  var cells = List.filled(questions.size, cell), ids = List<Text>(), tally = Tally(questions, code)
+  tally.clear_codes(questions, edit cells)
   for at, question in questions {
     if cells[at] == "" { ids.push(question.id) } else { expect cells[at] == cell }
-    expect kept_counts[at] == Int(cells[at] == code)
+    kept_count = tally.kept.first_where(each => each.id == question.id)?.count else 0
+    expect kept_count == Int(cells[at] == code)
   }
 
-  expect count == ids.size
+  expect tally.blank_count == ids.size
   ids
 }
 
 test "the code is blank under every kind of question" {
   code: Code = each("-99", "N/A", ".", " NA", "car;car")
   expect blank_under(code, code) == ["text", "region", "change", "modes"]
-  expect blank_under(none, code).is_empty()
 }
 
 test "the code has to be the whole cell, exactly" {

@@ -1,6 +1,6 @@
 // Tells the researchers what was converted, and what they should look at.
 import json
-import ./missing { Code }
+import ./missing { Code, Kept, Tally }
 import ./questionnaire { Question, Questionnaire }
 import ./sheet { Converted, Stranded }
 
@@ -31,11 +31,11 @@ pub fn missing_line(code: Code, count: Int) -> Text {
   "Missing code {json.quote(code)}: {count.with_noun("cell", "cells")} read as blank\n"
 }
 
-pub fn kept_line(question: Question, count: Int) -> Text {
+pub fn kept_line(kept: Kept) -> Text {
   claim line_count(result) == 1
-  claim result.contains(json.quote(question.id))
+  claim result.contains(json.quote(kept.id))
 
-  "Code kept as an answer to {json.quote(question.id)}: {count.with_noun("cell", "cells")}\n"
+  "Code kept as an answer to {json.quote(kept.id)}: {kept.count.with_noun("cell", "cells")}\n"
 }
 
 // Returns the positions of the questions to report.
@@ -89,41 +89,37 @@ fn summary(survey: Questionnaire, responses: Converted) -> Text {
 }
 
 // Says where the code was read as blank, and where it was kept as an answer.
-fn code_lines(survey: Questionnaire, responses: Converted, code: Code) -> Text {
-  require responses.kept_counts.size == survey.questions.size
-  claim line_count(result) == 1 + missing.offered_at(survey.questions, code).size
-  claim result.contains(missing_line(code, responses.missing_count))
-  claim every at in missing.offered_at(survey.questions, code) {
-    result.contains(kept_line(survey.questions[at], responses.kept_counts[at]))
-  }
+fn code_lines(tally: Tally) -> Text {
+  claim line_count(result) == 1 + tally.kept.size
+  claim result.contains(missing_line(tally.code, tally.blank_count))
+  claim every each in tally.kept { result.contains(kept_line(each)) }
 
-  kept = missing.offered_at(survey.questions, code)
-    .map(at => kept_line(survey.questions[at], responses.kept_counts[at]))
+  kept = tally.kept.map(each => kept_line(each))
   proof joining_keeps_lines(kept)
-  missing_line(code, responses.missing_count) + kept.join("")
+  missing_line(tally.code, tally.blank_count) + kept.join("")
 }
 
-pub fn to_text(survey: Questionnaire, responses: Converted, code: Code? = none) -> Text {
-  require responses.kept_counts.size == survey.questions.size
+pub fn to_text(survey: Questionnaire, responses: Converted) -> Text {
   claim every at in unreachable(survey) { result.contains(unreachable_line(survey.questions[at])) }
   claim every each in responses.stranded { result.contains(stranded_line(each)) }
-  claim if code is some(text) { result.contains(missing_line(text, responses.missing_count)) }
-  claim if code is some(text) {
-    every at in missing.offered_at(survey.questions, text) {
-      result.contains(kept_line(survey.questions[at], responses.kept_counts[at]))
-    }
+  claim if responses.tally is some(tally) {
+    result.contains(missing_line(tally.code, tally.blank_count))
+  }
+
+  claim if responses.tally is some(tally) {
+    every each in tally.kept { result.contains(kept_line(each)) }
   }
 
   // Nothing else is listed. The summary and the two headings take two lines each. A code takes one,
   // and one more for each question that offers it.
   claim line_count(result)
     == 6
-      + (if code is some(text) { 1 + missing.offered_at(survey.questions, text).size } else { 0 })
+      + (if responses.tally is some(tally) { 1 + tally.kept.size } else { 0 })
       + unreachable(survey).size
       + responses.stranded.size
 
   var top = summary(survey, responses)
-  if code is some(given) { top.add(code_lines(survey, responses, given)) }
+  if responses.tally is some(tally) { top.add(code_lines(tally)) }
   top
     + unreachable_section(survey)
     + section("Stranded answers", responses.stranded.map(each => stranded_line(each)))

@@ -40,7 +40,6 @@ test "the missing code is quoted, and its count has commas" {
 }
 
 test "a question that keeps the code is quoted, and its count has commas" {
-  survey = questionnaire.parse(`{"questions": [{"id": "a\n", "text": ""}]}`)
-  expect kept_line(survey.questions[0], 1200)
+  expect kept_line(Kept { at: 0, id: "a\n", count: 1200 })
     == `Code kept as an answer to "a\n": 1,200 cells` + "\n"
 }

@@ -1,7 +1,7 @@
 // Converts the old tool's sheet of responses into the new one's.
 import csv
 import json
-import ./missing { Code }
+import ./missing { Code, Tally }
 import ./questionnaire { Question, Questionnaire, have_own_columns, status_heading }
 import ./response { Entry, is_allowed, is_asked, is_blank, is_true_to }
 
@@ -15,8 +15,7 @@ pub data Converted {
   respondent_count: Int = 0,
   other_columns: List<Text> = [],
   stranded: List<Stranded> = [],
-  missing_count: Int = 0,       // how many cells were read as blank because of the code
-  kept_counts: List<Int> = [],  // for each question, how many cells kept the code as an answer
+  tally: Tally? = none,  // what became of the missing code, if there is one
 
   // The cells that were read and written, for the claims to speak of.
   old_header: ProofOnly<List<Text>> = proof_only([]),
@@ -81,11 +80,7 @@ fn convert_rows(survey: Questionnaire, source: Str, code: Code?) -> Converted {
   }
 
   claim if succeeds {
-    result.missing_count == all_missing(survey, code, result.old_header, result.old_rows)
-  }
-
-  claim if succeeds {
-    are_kept_counts(survey, code, result.old_header, result.old_rows, result.kept_counts)
+    is_tally_of(survey, code, result.old_header, result.old_rows, result.tally)
   }
 
   var reader = csv.reader(source, ',')
@@ -93,7 +88,7 @@ fn convert_rows(survey: Questionnaire, source: Str, code: Code?) -> Converted {
   columns = find_columns(survey, header)
   var converted = Converted {
     other_columns: columns.others.map(column => header[column]),
-    kept_counts: List.filled(survey.questions.size, 0),
+    tally: code.map(text => Tally(survey.questions, text)),
   }
 
   var writer = csv.Writer.for_programs(',', line_ending: :lf), problems = List<Text>()
@@ -121,8 +116,7 @@ fn convert_rows(survey: Questionnaire, source: Str, code: Code?) -> Converted {
     }
 
     // The counts cover every row so far, even a refused one.
-    invariant converted.missing_count == all_missing(survey, code, header, rows)
-    invariant are_kept_counts(survey, code, header, rows, converted.kept_counts)
+    invariant is_tally_of(survey, code, header, rows, converted.tally)
 
     // A refused row leaves a gap in the list, but then the conversion fails.
     invariant if problems.is_empty() {
@@ -130,7 +124,6 @@ fn convert_rows(survey: Questionnaire, source: Str, code: Code?) -> Converted {
     }
 
     spec earlier_rows = rows
-    spec earlier_counts = converted.kept_counts
     spec rows = rows + [reader.row]
     prove rows[..rows.size - 1] == earlier_rows
     prove all_stranded(survey, code, header, rows)
@@ -147,9 +140,6 @@ fn convert_rows(survey: Questionnaire, source: Str, code: Code?) -> Converted {
 
     if is_empty_row(reader.row) {
       proof blanks_have_no_code(survey, code, header, reader.row)
-      proof kept_counts_grow(
-        survey, code, header, earlier_rows, reader.row, earlier_counts, converted.kept_counts,
-      )
       proof blanks_are_not_stranded(
         survey,
         reader.row[0],
@@ -162,15 +152,7 @@ fn convert_rows(survey: Questionnaire, source: Str, code: Code?) -> Converted {
     row = reader.row_number
     var cells = columns.questions.map(column => reader.row[column])
     prove cells == written_in(survey, header, reader.row)
-    converted.missing_count += missing.clear(
-      survey.questions,
-      code,
-      edit cells,
-      edit converted.kept_counts,
-    )
-    proof kept_counts_grow(
-      survey, code, header, earlier_rows, reader.row, earlier_counts, converted.kept_counts,
-    )
+    if edit converted.tally is some(tally) { tally.clear_codes(survey.questions, edit cells) }
     prove cells == cells_in(survey, code, header, reader.row)
     if repeats_header(header, reader.row) {
       problems.push(repeat_message(row))
@@ -235,14 +217,10 @@ pub fn convert(survey: Questionnaire, source: Str, code: Code? = none) -> Conver
     unnumbered(result.stranded) == all_stranded(survey, code, result.old_header, result.old_rows)
   }
 
-  // Each cell that's read as blank because of the code is counted, on the path or off it.
+  // Each cell that's read as blank because of the code is counted, on the path or off it. So is
+  // each cell where the code is kept as an answer, under its own question.
   claim if succeeds {
-    result.missing_count == all_missing(survey, code, result.old_header, result.old_rows)
-  }
-
-  // So is each cell where the code is kept as an answer, under its own question.
-  claim if succeeds {
-    are_kept_counts(survey, code, result.old_header, result.old_rows, result.kept_counts)
+    is_tally_of(survey, code, result.old_header, result.old_rows, result.tally)
   }
 
   convert_rows(survey, source, code) catch csv.ParseError(e) { fail explain_damage(source, e) }

@@ -140,7 +140,23 @@ fn with_code(source: Str, code: Code) -> Converted {
 test "the missing code gets the status that an empty cell would, and isn't stranded" {
   result = with_code("id,car,make\n1,yes,NA\n2,no,\"NA\"\n3,NA,NA\n4,yes,\n", "NA")
   expect result.sheet == converted("id,car,make\n1,yes,\n2,no,\n3,,\n4,yes,\n").sheet
-  expect result.missing_count == 4 and result.stranded.is_empty()
+  expect result.tally?.blank_count == 4 and result.stranded.is_empty()
+}
+
+test "with no code, nothing is read as blank under any kind of question" {
+  cell = each("-99", "N/A", ".", " NA", "car;car")
+  survey = questionnaire.parse(`
+    {"questions": [
+      {"id": "text", "text": "", "next": "end"},
+      {"id": "region", "text": "", "choices": ["EU", "NA"]},
+      {"id": "change", "text": "", "number": {"min": -9, "max": 9}},
+      {"id": "modes", "text": "", "choices": ["car", "none"], "tick_all": true}
+    ]}
+    `)
+  result = convert(survey, "id,text,region,change,modes\n1{",{cell}".repeat(4)}\n")
+  expect result.sheet.contains("\n1,{cell},answered,")
+  expect result.stranded.map(each => each.answer) == [cell, cell, cell]
+  expect result.tally is none
 }
 
 test "other columns keep the code, and a row with the code in it isn't empty" {
@@ -150,7 +166,7 @@ test "other columns keep the code, and a row with the code in it isn't empty" {
       + "NA,NA,no,answered,,not_asked\n"
       + ",,,stopped,,not_asked\n"
       + ",NA,,stopped,,not_asked\n"
-  expect result.missing_count == 1
+  expect result.tally?.blank_count == 1
 }
 
 test "a heading isn't taken for the code" {
@@ -161,5 +177,5 @@ test "a heading isn't taken for the code" {
 test "a choice that's spelled like the code is carried across, and its jump is taken" {
   result = with_code("id,car,make\n1,no,no\n2,yes,no\n", "no")
   expect result.sheet == header + "1,no,answered,,not_asked\n2,yes,answered,,skipped\n"
-  expect result.missing_count == 2
+  expect result.tally?.blank_count == 2
 }

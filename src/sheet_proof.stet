@@ -20,24 +20,6 @@ spec fn has_header(whole: [List<List<u8>>], header: List<Text>, below: Int) -> B
     and csv.has_same_cells([header], whole[top..top + 1])
 }
 
-// One more row adds to a question's count just if its cell there keeps the code.
-proof fn kept_counts_grow(
-  survey: Questionnaire,
-  code: Code?,
-  header: [Text],
-  rows: [List<Text>],
-  row: List<Text>,
-  before: [Int],
-  after: [Int],
-) {
-  require are_kept_counts(survey, code, header, rows, before), after.size == before.size
-  require every at, cell in written_in(survey, header, row) {
-    after[at] == before[at] + Int(missing.is_kept(survey.questions[at], code, cell))
-  }
-
-  claim are_kept_counts(survey, code, header, rows + [row], after)
-}
-
 // Whether the writer is one for programs, and holds just these rows.
 spec fn has_written(writer: csv.Writer, rows: [List<Text>]) -> Bool {
   is_plain(writer)
