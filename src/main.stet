@@ -122,7 +122,9 @@ pub fn convert(questionnaire_source: Str, responses_source: Str, code: Code? = n
       and responses.tally is some(tally)
       and tally.code == text
       and tally.is_for(parsed.questions)
-      and every each in tally.kept { result.report.contains(report.kept_line(each)) }
+      and every each in tally.by_question {
+        if each is some(kept) { result.report.contains(report.kept_line(kept)) }
+      }
   }
 
   survey = questionnaire.parse(questionnaire_source)

@@ -32,20 +32,6 @@ fn offers(question: Question, code: Code) -> Bool {
   }
 }
 
-// Returns the positions of the questions under which the code can't be told from an answer.
-fn offered_at(questions: [Question], code: Code) -> List<Size> {
-  claim every at in result { at < questions.size }
-  claim every at, question in questions { result.has(at) == is_offered(question, code) }
-  claim every later in 1..result.size { result[later - 1] < result[later] }
-
-  var positions = List<Size>()
-  for at, question in questions {
-    if offers(question, code) { positions.push(at) }
-  }
-
-  positions
-}
-
 // A cell for each question, as they're read.
 pub spec fn as_read(questions: [Question], code: Code?, cells: [Text]) -> [Text] {
   require cells.size == questions.size
@@ -64,28 +50,41 @@ pub spec fn count_in(questions: [Question], code: Code?, cells: [Text]) -> Int {
   range_list(0, cells.size).count(at => is_missing(questions[at], code, cells[at]))
 }
 
-// The question at position `at` offers the code, and `count` of its cells kept it as an answer.
-pub data Kept { at: Size, id: Text, count: Int = 0 }
+// A question that offers the code, and how many of its cells kept it as an answer.
+pub data Kept { id: Text, count: Int = 0 }
 
-// What became of the code in a sheet: how many cells were read as blank, and where it was kept.
-pub data Tally { code: Code, blank_count: Int = 0, kept: List<Kept> }
+// What became of the code in a sheet.
+pub data Tally {
+  code: Code,
+  blank_count: Int = 0,      // how many cells were read as blank
+  by_question: List<Kept?>,  // none for a question that doesn't offer the code
+}
 
-// Whether `kept` has just the questions that offer the code, each once and in order.
+// Whether just those of the questions that offer the code have a `Kept`, each with its own id.
 pub spec fn Tally.is_for(self, questions: [Question]) -> Bool {
-  (every each in @kept {
-    each.at < questions.size and each.id == questions[each.at].id
-  })
-    and (every at, question in questions {
-      is_offered(question, @code) == any each in @kept { each.at == at }
-    })
-    and every later in 1..@kept.size { @kept[later - 1].at < @kept[later].at }
+  @by_question.size == questions.size and every at, question in questions {
+    if @by_question[at] is some(kept) {
+      is_offered(question, @code) and kept.id == question.id
+    } else {
+      not is_offered(question, @code)
+    }
+  }
+}
+
+// How many cells have kept the code as an answer to the question at `at`.
+pub spec fn Tally.kept_count(self, at: Int) -> Int {
+  require 0 <= at < @by_question.size
+
+  @by_question[at]?.count else 0
 }
 
 pub fn Tally.new(questions: [Question], code: Code) -> Tally {
   claim result.code == code and result.is_for(questions)
-  claim result.blank_count == 0 and every each in result.kept { each.count == 0 }
+  claim result.blank_count == 0 and every at in 0..questions.size { result.kept_count(at) == 0 }
 
-  Tally { code, kept: offered_at(questions, code).map(at => Kept { at, id: questions[at].id }) }
+  by_question: List<Kept?> =
+    questions.map(question => if offers(question, code) { Kept { id: question.id } } else { none })
+  Tally { code, by_question }
 }
 
 // Counts the code in one person's cells, and empties each that has it in place of an answer. Where
@@ -96,10 +95,8 @@ pub fn Tally.clear_codes(edit self, questions: [Question], edit cells: List<Text
   claim @code == old @code and @is_for(questions)
   claim cells == as_read(questions, @code, old cells)
   claim @blank_count == old @blank_count + count_in(questions, @code, old cells)
-  claim @kept.size == (old @kept).size and every index, before in old @kept {
-    @kept[index].at == before.at
-      and @kept[index].count
-        == before.count + Int(is_kept(questions[before.at], @code, (old cells)[before.at]))
+  claim every at, cell in old cells {
+    @kept_count(at) == (old self).kept_count(at) + Int(is_kept(questions[at], @code, cell))
   }
 
   // Nothing else is changed, and no answer that a question offers is lost.
@@ -107,19 +104,29 @@ pub fn Tally.clear_codes(edit self, questions: [Question], edit cells: List<Text
     if cell != @code or is_offered(questions[at], cell) { cells[at] == cell }
   }
 
-  for edit each in @kept {
-    if cells[each.at] == @code { each.count += 1 }
-  }
-
-  for at, question in questions {
-    if cells[at] != @code or offers(question, @code) { continue }
-    cells[at].clear()
-    @blank_count += 1
+  for at, edit cell in cells {
+    if cell != @code { continue }
+    if edit @by_question[at] is some(kept) {
+      kept.count += 1
+    } else {
+      cell.clear()
+      @blank_count += 1
+    }
   }
 }
 
-// Names each question that offers the code.
+// Returns the questions that offer the code, in order.
+pub fn Tally.kept(self) -> List<Kept> {
+  claim result.size == @by_question.count(each => each is not none)
+  claim every each in @by_question {
+    if each is some(kept) { result.has(kept) }
+  }
+
+  @by_question.filter_map(each => each)
+}
+
+// Names each of those questions.
 pub fn Tally.warnings(self) -> List<Text> {
   reason = "{json.quote(@code)} is one of its answers, so it isn't read as blank there"
-  @kept.map(each => "question {json.quote(each.id)}: {reason}")
+  @kept().map(each => "question {json.quote(each.id)}: {reason}")
 }

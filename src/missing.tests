@@ -16,8 +16,7 @@ fn blank_under(code: Code, cell: Text) -> List<Text> {
   tally.clear_codes(questions, edit cells)
   for at, question in questions {
     if cells[at] == "" { ids.push(question.id) } else { expect cells[at] == cell }
-    kept_count = tally.kept.first_where(each => each.id == question.id)?.count else 0
-    expect kept_count == Int(cells[at] == code)
+    expect (tally.by_question[at]?.count else 0) == Int(cells[at] == code)
   }
 
   expect tally.blank_count == ids.size

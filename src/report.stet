@@ -90,11 +90,11 @@ fn summary(survey: Questionnaire, responses: Converted) -> Text {
 
 // Says where the code was read as blank, and where it was kept as an answer.
 fn code_lines(tally: Tally) -> Text {
-  claim line_count(result) == 1 + tally.kept.size
+  claim line_count(result) == 1 + tally.kept().size
   claim result.contains(missing_line(tally.code, tally.blank_count))
-  claim every each in tally.kept { result.contains(kept_line(each)) }
+  claim every each in tally.kept() { result.contains(kept_line(each)) }
 
-  kept = tally.kept.map(each => kept_line(each))
+  kept = tally.kept().map(each => kept_line(each))
   proof joining_keeps_lines(kept)
   missing_line(tally.code, tally.blank_count) + kept.join("")
 }
@@ -107,14 +107,14 @@ pub fn to_text(survey: Questionnaire, responses: Converted) -> Text {
   }
 
   claim if responses.tally is some(tally) {
-    every each in tally.kept { result.contains(kept_line(each)) }
+    every each in tally.kept() { result.contains(kept_line(each)) }
   }
 
   // Nothing else is listed. The summary and the two headings take two lines each. A code takes one,
   // and one more for each question that offers it.
   claim line_count(result)
     == 6
-      + (if responses.tally is some(tally) { 1 + tally.kept.size } else { 0 })
+      + (if responses.tally is some(tally) { 1 + tally.kept().size } else { 0 })
       + unreachable(survey).size
       + responses.stranded.size
 

@@ -40,6 +40,6 @@ test "the missing code is quoted, and its count has commas" {
 }
 
 test "a question that keeps the code is quoted, and its count has commas" {
-  expect kept_line(Kept { at: 0, id: "a\n", count: 1200 })
+  expect kept_line(Kept { id: "a\n", count: 1200 })
     == `Code kept as an answer to "a\n": 1,200 cells` + "\n"
 }
