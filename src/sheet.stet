@@ -83,88 +83,49 @@ fn convert_rows(survey: Questionnaire, source: Str, code: Code?) -> Converted {
     is_tally_of(survey, code, result.old_header, result.old_rows, result.tally)
   }
 
-  var reader = csv.reader(source, ',')
-  header = read_header(edit reader)
+  var old_sheet = OldSheet(source)
+  header = copy old_sheet.header
   columns = find_columns(survey, header)
   var converted = Converted {
     other_columns: columns.others.map(column => header[column]),
     tally: code.map(text => Tally(survey.questions, text)),
   }
 
-  var writer = csv.Writer.for_programs(',', line_ending: :lf), problems = List<Text>()
+  var writer = csv.Writer.for_programs(',', line_ending: :lf), refused = List<RefusedRow>()
   top = new_header(survey, converted.other_columns)
   writer.write_row(top)
   proof one_more_row(writer, "", [], top)
 
-  spec whole = csv.table_of(csv.without_bom(source, true), ',')
-  spec above = whole.size - 1 - unread_rows(reader).size
   spec var rows: List<List<Text>> = []
   spec var new_rows: List<List<Text>> = []
-  while next_row(edit reader, header) {
-    invariant reads_commas(reader)
-    invariant above + 1 + rows.size <= whole.size
-      and whole[above + 1 + rows.size..] == unread_rows(reader)
-    invariant csv.has_same_cells([header] + rows, whole[above..above + 1 + rows.size])
-    invariant every row in rows { row.size == header.size }
+  while old_sheet.next_response(edit refused) {
+    invariant old_sheet.is_in_step() and old_sheet.source == source and old_sheet.header == header
     invariant has_written(writer, [top] + new_rows)
-    invariant if problems.is_empty() {
-      are_new_rows(survey, code, header, filled_rows(rows), new_rows)
-    }
-
-    invariant if problems.is_empty() {
-      every row in filled_rows(rows) { not is_header_again(header, row) }
-    }
-
-    // The counts cover every row so far, even a refused one.
+    invariant every row in rows { not is_header_again(header, row) }
     invariant is_tally_of(survey, code, header, rows, converted.tally)
 
-    // A refused row leaves a gap in the list, but then the conversion fails.
-    invariant if problems.is_empty() {
-      unnumbered(converted.stranded) == all_stranded(survey, code, header, rows)
+    // A refused row leaves a gap, but then the conversion fails.
+    invariant if refused.is_empty() {
+      rows == filled_rows(old_sheet.rows)
+        and are_new_rows(survey, code, header, rows, new_rows)
+        and unnumbered(converted.stranded) == all_stranded(survey, code, header, rows)
     }
 
+    reader = old_sheet.reader
     spec earlier_rows = rows
     spec rows = rows + [reader.row]
     prove rows[..rows.size - 1] == earlier_rows
-    prove all_stranded(survey, code, header, rows)
-      == all_stranded(survey, code, header, earlier_rows) + stranded_in(
-        survey,
-        reader.row[0],
-        cells_in(survey, code, header, reader.row),
-        survey.questions.size,
-      )
 
-    prove all_missing(survey, code, header, rows)
-      == all_missing(survey, code, header, earlier_rows)
-        + missing.count_in(survey.questions, code, written_in(survey, header, reader.row))
-
-    if is_empty_row(reader.row) {
-      proof blanks_have_no_code(survey, code, header, reader.row)
-      proof blanks_are_not_stranded(
-        survey,
-        reader.row[0],
-        cells_in(survey, code, header, reader.row),
-        survey.questions.size,
-      )
-      continue
-    }
-
-    row = reader.row_number
     var cells = columns.questions.map(column => reader.row[column])
     prove cells == written_in(survey, header, reader.row)
     if edit converted.tally is some(tally) { tally.clear_codes(survey.questions, edit cells) }
     prove cells == cells_in(survey, code, header, reader.row)
-    if repeats_header(header, reader.row) {
-      problems.push(repeat_message(row))
-      continue
-    }
-
     entries = response.classify(survey, cells) catch e {
-      problems.push("row {row}: {refusal(survey.questions[e.question], cells[e.question])}")
+      refused.push(wrong_answer(reader, survey.questions[e.question], cells[e.question]))
       continue
     }
 
-    list_stranded(edit converted.stranded, survey, row, reader.row[0], cells, entries)
+    list_stranded(edit converted.stranded, survey, reader.row_number, reader.row[0], cells, entries)
     write_response(edit writer, reader.row, columns.others, entries)
     spec new_row = response_cells(reader.row, columns.others, entries)
     prove is_new_row(survey, code, header, reader.row, new_row)
@@ -172,10 +133,11 @@ fn convert_rows(survey: Questionnaire, source: Str, code: Code?) -> Converted {
     converted.respondent_count += 1
   }
 
-  if not problems.is_empty() { fail InvalidResponses { messages: problems } }
+  if not refused.is_empty() { fail refusal_of(refused) }
+  proof blank_rows_add_nothing(survey, code, header, old_sheet.rows)
   converted.sheet = writer.take_text()
   converted.old_header = proof_only(header)
-  converted.old_rows = proof_only(rows)
+  converted.old_rows = proof_only(old_sheet.rows)
   converted.new_header = proof_only(top)
   converted.new_rows = proof_only(new_rows)
   converted

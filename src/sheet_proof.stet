@@ -11,13 +11,26 @@ spec fn unread_rows(reader: csv.Reader) -> List<List<List<u8>>> {
 
 // Whether this is the first row of `whole` that isn't blank, and has `below` rows after it.
 spec fn has_header(whole: [List<List<u8>>], header: List<Text>, below: Int) -> Bool {
-  top = whole.size - 1 - below
-  0 <= top < whole.size
-    and (every row in whole[..top] {
+  above = whole.size - 1 - below
+  0 <= above < whole.size
+    and (every row in whole[..above] {
       every cell in row { is_blank(cell) }
     })
     and (any cell in header { not is_blank(cell) })
-    and csv.has_same_cells([header], whole[top..top + 1])
+    and csv.has_same_cells([header], whole[above..above + 1])
+}
+
+// Whether `header` and `rows` are what the source has, up to where the reader is.
+spec fn OldSheet.is_in_step(self) -> Bool {
+  whole = csv.table_of(csv.without_bom(@source, true), ',')
+  done = whole.size - unread_rows(@reader).size
+  reads_commas(@reader)
+    and if @header.size > 0 {
+      has_header(whole, @header, @rows.size + unread_rows(@reader).size)
+        and whole[done..] == unread_rows(@reader)
+        and csv.has_same_cells([@header] + @rows, whole[done - @rows.size - 1..done])
+        and every row in @rows { row.size == @header.size }
+    }
 }
 
 // Whether the writer is one for programs, and holds just these rows.
@@ -78,5 +91,38 @@ proof fn blanks_have_no_code(survey: Questionnaire, code: Code?, header: [Text],
 
   prove every at, cell in written_in(survey, header, row) {
     not missing.is_missing(survey.questions[at], code, cell)
+  }
+}
+
+// Dropping the blank rows loses no stranded answer, and no cell with the code.
+proof fn blank_rows_add_nothing(
+  survey: Questionnaire,
+  code: Code?,
+  header: [Text],
+  rows: [List<Text>],
+) {
+  claim all_stranded(survey, code, header, rows)
+    == all_stranded(survey, code, header, filled_rows(rows))
+  claim all_missing(survey, code, header, rows)
+    == all_missing(survey, code, header, filled_rows(rows))
+  claim every at in 0..survey.questions.size {
+    all_kept(survey, code, header, rows, at)
+      == all_kept(survey, code, header, filled_rows(rows), at)
+  }
+
+  decreases rows.size
+
+  row = rows.last() else return
+  earlier = rows[..rows.size - 1]
+  blank_rows_add_nothing(survey, code, header, earlier)
+  prove rows == earlier + [row]
+  if every cell in row { is_blank(cell) } {
+    prove filled_rows(rows) == filled_rows(earlier)
+    blanks_have_no_code(survey, code, header, row)
+    cells = cells_in(survey, code, header, row)
+    blanks_are_not_stranded(survey, cell_at(row, 0), cells, cells.size)
+  } else {
+    prove filled_rows(rows) == filled_rows(earlier) + [row]
+    prove filled_rows(rows)[..filled_rows(rows).size - 1] == filled_rows(earlier)
   }
 }

@@ -1,36 +1,57 @@
 // Says why a sheet's rows are refused.
 part of sheet
 
-// Says why an answer isn't allowed.
-fn refusal(question: Question, answer: Str) -> Text {
+// `line` is where the row starts in the text, which is how a `csv.ParseError` counts.
+data RefusedRow { line: Size, message: Text }
+
+// Refuses the row that the reader is at.
+fn repeated_header(reader: csv.Reader) -> RefusedRow {
+  RefusedRow { line: reader.line, message: "row {reader.row_number} repeats the header" }
+}
+
+// Refuses it for an answer that its question doesn't allow.
+fn wrong_answer(reader: csv.Reader, question: Question, answer: Str) -> RefusedRow {
   allowed: Text = match question.kind {
     :free_text | :pick_one => "a choice of"
     :number(scale) => "a whole number from {scale.whole.min} to {scale.whole.max} for"
     :tick_all(_) => "one or more different choices, joined by \";\", of"
   }
 
-  "{json.quote(answer)} isn't {allowed} the question {json.quote(question.id)}"
+  reason = "{json.quote(answer)} isn't {allowed} the question {json.quote(question.id)}"
+  RefusedRow { line: reader.line, message: "row {reader.row_number}: {reason}" }
 }
 
-fn repeat_message(row: Size) -> Text { "row {row} repeats the header" }
+fn refusal_of(take rows: List<RefusedRow>) -> InvalidResponses {
+  var messages = List<Text>()
+  for row in take rows { messages.push(take row.message) }
+  InvalidResponses { messages }
+}
 
-// Names each repeated header in a sheet that isn't valid CSV, as far as it can be read, and then
-// the fault. Such a row may be the fault itself, since a byte-order mark can't come before a quote.
-fn explain_damage(source: Str, first_fault: csv.ParseError) -> InvalidResponses {
-  unmarked = source.replace("\n\u{feff}\"", "\n\"")
-  var messages = List<Text>(), fault: csv.ParseError? = first_fault
+// For a sheet that isn't valid CSV, names each repeated header and then the damage.
+//
+// The fault may be a repeated header itself, since a joined export can start with a byte-order mark
+// and then a quote, which CSV doesn't allow. The reader can't go on from a fault, so the repeats
+// are looked for in a copy without such marks. That copy is never converted, because the same
+// characters could be part of a quoted answer.
+fn explain_damage(source: Str, fault: csv.ParseError) -> InvalidResponses {
+  (repeats, fault_without_marks) = find_repeats(source.replace("\n\u{feff}\"", "\n\""))
+  is_fault_a_repeat = repeats.any(repeat => repeat.line == fault.line)
+  damage: csv.ParseError? = if is_fault_a_repeat { fault_without_marks } else { fault }
+
+  var refusal = refusal_of(repeats)
+  if damage is some(e) { refusal.messages.push("{e}") }
+  refusal
+}
+
+// Returns the rows that repeat the header, as far as the sheet can be read, and any fault there.
+fn find_repeats(source: Str) -> (List<RefusedRow>, csv.ParseError?) {
+  var repeats = List<RefusedRow>()
   {
-    var reader = csv.reader(unmarked, ',')
-    header = read_header(edit reader)
-    while next_row(edit reader, header) {
-      if not repeats_header(header, reader.row) { continue }
-      messages.push(repeat_message(reader.row_number))
-      if reader.line == first_fault.line { fault = none }
-    }
+    var old_sheet = OldSheet(source)
+    while old_sheet.next_response(edit repeats) {}
   } catch e {
-    fault = fault else e
+    return (repeats, e)
   }
 
-  if fault is some(e) { messages.push("{e}") }
-  InvalidResponses { messages }
+  (repeats, none)
 }

@@ -130,6 +130,21 @@ pub spec fn all_missing(
   rows.sum(row => missing.count_in(survey.questions, code, written_in(survey, header, row)))
 }
 
+// How many cells kept the code as an answer to the question at `at`.
+pub spec fn all_kept(
+  survey: Questionnaire,
+  code: Code?,
+  header: [Text],
+  rows: [List<Text>],
+  at: Int,
+) -> Int {
+  require 0 <= at < survey.questions.size
+
+  rows.count(
+    row => missing.is_kept(survey.questions[at], code, written_in(survey, header, row)[at])
+  )
+}
+
 // Whether there's a tally just if there's a code, and it has the counts of these rows.
 pub spec fn is_tally_of(
   survey: Questionnaire,
@@ -142,9 +157,8 @@ pub spec fn is_tally_of(
   code == counted.code
     and counted.is_for(survey.questions)
     and counted.blank_count == all_missing(survey, code, header, rows)
-    and every at, question in survey.questions {
-      counted.kept_count(at)
-        == rows.count(row => missing.is_kept(question, code, written_in(survey, header, row)[at]))
+    and every at in 0..survey.questions.size {
+      counted.kept_count(at) == all_kept(survey, code, header, rows, at)
     }
 }
 
