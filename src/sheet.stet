@@ -28,121 +28,6 @@ pub data InvalidResponses { messages: List<Text> }
 
 fn invalid(message: Str) -> InvalidResponses { InvalidResponses { messages: [message] } }
 
-fn list_stranded(
-  edit stranded: List<Stranded>,
-  survey: Questionnaire,
-  row: Size,
-  respondent: Text,
-  cells: [Text],
-  entries: [Entry],
-) {
-  proved require cells.size == survey.questions.size, entries.size == cells.size
-  proved require every at, entry in entries {
-    is_true_to(entry, survey.questions[at], cells[at], is_asked(survey, cells, at))
-  }
-
-  claim unnumbered(stranded)
-    == unnumbered(old stranded) + stranded_in(survey, respondent, cells, cells.size)
-
-  for at, entry in entries {
-    if entry is :stranded(answer) {
-      stranded.push(Stranded { row, respondent, question: survey.questions[at].id, answer })
-    }
-  }
-}
-
-fn convert_rows(survey: Questionnaire, source: Str, code: Code?) -> Converted {
-  proved require have_own_columns(survey.questions)
-  claim if succeeds { is_sheet(source, result.old_header, result.old_rows) }
-  claim if succeeds { has_one_column_each(survey, result.old_header) }
-  claim if succeeds {
-    every row in result.old_rows { row.size == result.old_header.size }
-  }
-
-  claim if succeeds {
-    every row in filled_rows(result.old_rows) { not is_header_again(result.old_header, row) }
-  }
-
-  claim if succeeds {
-    csv.is_written_table(result.sheet, [result.new_header] + result.new_rows, ',', false)
-  }
-
-  claim if succeeds {
-    is_new_header(survey.questions, other_names(survey, result.old_header), result.new_header)
-  }
-
-  claim if succeeds {
-    are_new_rows(survey, code, result.old_header, filled_rows(result.old_rows), result.new_rows)
-  }
-
-  claim if succeeds {
-    unnumbered(result.stranded) == all_stranded(survey, code, result.old_header, result.old_rows)
-  }
-
-  claim if succeeds {
-    is_tally_of(survey, code, result.old_header, result.old_rows, result.tally)
-  }
-
-  var old_sheet = OldSheet(source)
-  header = copy old_sheet.header
-  columns = find_columns(survey, header)
-  var converted = Converted {
-    other_columns: columns.others.map(column => header[column]),
-    tally: code.map(text => Tally(survey.questions, text)),
-  }
-
-  var writer = csv.Writer.for_programs(',', line_ending: :lf), refused = List<RefusedRow>()
-  top = new_header(survey, converted.other_columns)
-  writer.write_row(top)
-  proof one_more_row(writer, "", [], top)
-
-  spec var rows: List<List<Text>> = []
-  spec var new_rows: List<List<Text>> = []
-  while old_sheet.next_response(edit refused) {
-    invariant old_sheet.is_in_step() and old_sheet.source == source and old_sheet.header == header
-    invariant has_written(writer, [top] + new_rows)
-    invariant every row in rows { not is_header_again(header, row) }
-    invariant is_tally_of(survey, code, header, rows, converted.tally)
-
-    // A refused row leaves a gap, but then the conversion fails.
-    invariant if refused.is_empty() {
-      rows == filled_rows(old_sheet.rows)
-        and are_new_rows(survey, code, header, rows, new_rows)
-        and unnumbered(converted.stranded) == all_stranded(survey, code, header, rows)
-    }
-
-    reader = old_sheet.reader
-    spec earlier_rows = rows
-    spec rows = rows + [reader.row]
-    prove rows[..rows.size - 1] == earlier_rows
-
-    var cells = columns.questions.map(column => reader.row[column])
-    prove cells == written_in(survey, header, reader.row)
-    if edit converted.tally is some(tally) { tally.clear_codes(survey.questions, edit cells) }
-    prove cells == cells_in(survey, code, header, reader.row)
-    entries = response.classify(survey, cells) catch e {
-      refused.push(wrong_answer(reader, survey.questions[e.question], cells[e.question]))
-      continue
-    }
-
-    list_stranded(edit converted.stranded, survey, reader.row_number, reader.row[0], cells, entries)
-    write_response(edit writer, reader.row, columns.others, entries)
-    spec new_row = response_cells(reader.row, columns.others, entries)
-    prove is_new_row(survey, code, header, reader.row, new_row)
-    spec new_rows = new_rows + [new_row]
-    converted.respondent_count += 1
-  }
-
-  if not refused.is_empty() { fail refusal_of(refused) }
-  proof blank_rows_add_nothing(survey, code, header, old_sheet.rows)
-  converted.sheet = writer.take_text()
-  converted.old_header = proof_only(header)
-  converted.old_rows = proof_only(old_sheet.rows)
-  converted.new_header = proof_only(top)
-  converted.new_rows = proof_only(new_rows)
-  converted
-}
-
 pub fn convert(survey: Questionnaire, source: Str, code: Code? = none) -> Converted {
   proved require have_own_columns(survey.questions)
 
@@ -185,5 +70,118 @@ pub fn convert(survey: Questionnaire, source: Str, code: Code? = none) -> Conver
     is_tally_of(survey, code, result.old_header, result.old_rows, result.tally)
   }
 
-  convert_rows(survey, source, code) catch csv.ParseError(e) { fail explain_damage(source, e) }
+  {
+    var old_sheet = OldSheet(source), refused = List<RefusedRow>()
+    var conversion = Conversion(survey, old_sheet.header, code)
+    while old_sheet.next_response(edit refused) {
+      invariant old_sheet.is_in_step() and old_sheet.source == source
+      invariant conversion.is_set_up(survey) and conversion.code() == code
+      invariant conversion.converted.old_header == old_sheet.header
+      invariant every row in conversion.responses { not is_header_again(old_sheet.header, row) }
+
+      // A refused row leaves a gap, but then the conversion fails.
+      invariant if refused.is_empty() {
+        conversion.responses == filled_rows(old_sheet.rows) and conversion.is_right(survey)
+      }
+
+      conversion.add_response(survey, old_sheet.reader) catch row { refused.push(row) }
+    }
+
+    if not refused.is_empty() { fail refusal_of(refused) }
+    proof blank_rows_add_nothing(survey, code, old_sheet.header, old_sheet.rows)
+    conversion.finish(old_sheet.rows)
+  } catch csv.ParseError(fault) {
+    fail explain_damage(source, fault)
+  }
+}
+
+// What has been made of the responses so far.
+type Conversion {
+  columns: Columns,
+  writer: csv.Writer,
+  converted: Converted,  // all but its `sheet` and `old_rows`, which `finish` adds
+  responses: ProofOnly<List<List<Text>>> = proof_only([]),
+}
+
+// Finds the questions' columns, and writes the new header.
+fn Conversion.new(survey: Questionnaire, header: [Text], code: Code?) -> Conversion {
+  proved require have_own_columns(survey.questions)
+  claim if succeeds { header.size > 0 and result.converted.old_header == header }
+  claim if succeeds { result.code() == code and result.responses == [] }
+  claim if succeeds { result.is_set_up(survey) and result.is_right(survey) }
+
+  columns = find_columns(survey, header)
+  other_columns = columns.others.map(column => header[column])
+  headings = new_header(survey, other_columns)
+  var writer = csv.Writer.for_programs(',', line_ending: :lf)
+  writer.write_row(headings)
+  proof one_more_row(writer, "", [], headings)
+
+  converted = Converted {
+    other_columns,
+    tally: code.map(text => Tally(survey.questions, text)),
+    old_header: proof_only(header),
+    new_header: proof_only(headings),
+  }
+
+  Conversion { columns, writer, converted }
+}
+
+// Converts the row that the reader is at, or fails if an answer on its path isn't allowed. This,
+// `next_response` and `write_response` are inline, since calling them slows a narrow sheet by 5%.
+inline fn Conversion.add_response(edit self, survey: Questionnaire, reader: csv.Reader) {
+  proved require @is_set_up(survey), reader.row.size == @converted.old_header.size
+  claim @is_set_up(survey) and @converted.old_header == old @converted.old_header
+  claim @code() == (old self).code()
+  claim @responses == if succeeds { old @responses + [reader.row] } else { old @responses }
+  claim if succeeds and (old self).is_right(survey) { @is_right(survey) }
+
+  row = reader.row
+  var cells = @columns.questions.map(column => row[column])
+  prove cells == written_in(survey, @converted.old_header, row)
+  if edit @converted.tally is some(tally) { tally.clear_codes(survey.questions, edit cells) }
+  prove cells == cells_in(survey, @code(), @converted.old_header, row)
+  entries = response.classify(survey, cells) catch e {
+    fail wrong_answer(reader, survey.questions[e.question], cells[e.question])
+  }
+
+  list_stranded(edit @converted.stranded, survey, reader.row_number, row[0], cells, entries)
+  write_response(edit @writer, row, @columns.others, entries)
+  @converted.respondent_count += 1
+
+  spec new_row = response_cells(row, @columns.others, entries)
+  prove is_new_row(survey, @code(), @converted.old_header, row, new_row)
+  @responses = proof_only(@responses + [row])
+  @converted.new_rows = proof_only(@converted.new_rows + [new_row])
+  prove @responses[..@responses.size - 1] == old @responses
+  spec written = [@converted.new_header] + old @converted.new_rows
+  proof one_more_row(@writer, (old @writer).pending_text(), written, new_row)
+  prove written + [new_row] == [@converted.new_header] + @converted.new_rows
+}
+
+fn Conversion.finish(take self, old_rows: ProofOnly<List<List<Text>>>) -> Converted {
+  Converted { ..take @converted, sheet: @writer.take_text(), old_rows }
+}
+
+fn list_stranded(
+  edit stranded: List<Stranded>,
+  survey: Questionnaire,
+  row: Size,
+  respondent: Text,
+  cells: [Text],
+  entries: [Entry],
+) {
+  proved require cells.size == survey.questions.size, entries.size == cells.size
+  proved require every at, entry in entries {
+    is_true_to(entry, survey.questions[at], cells[at], is_asked(survey, cells, at))
+  }
+
+  claim unnumbered(stranded)
+    == unnumbered(old stranded) + stranded_in(survey, respondent, cells, cells.size)
+
+  for at, entry in entries {
+    if entry is :stranded(answer) {
+      stranded.push(Stranded { row, respondent, question: survey.questions[at].id, answer })
+    }
+  }
 }

@@ -4,18 +4,18 @@ part of sheet
 // Which of the old sheet's columns has each question, and which have something else.
 data Columns { questions: List<Size>, others: List<Size> }
 
-fn find_columns(survey: Questionnaire, names: [Text]) -> Columns {
-  claim if succeeds {
-    result.questions.size == survey.questions.size and every at, column in result.questions {
+spec fn Columns.are_those_of(self, survey: Questionnaire, names: [Text]) -> Bool {
+  @questions.size == survey.questions.size
+    and (every at, column in @questions {
       column < names.size and names[column] == survey.questions[at].id
-    }
-  }
+    })
+    and @others.size > 0
+    and @others.map(column => Int(column)) == non_questions(survey, names)
+}
 
+fn find_columns(survey: Questionnaire, names: [Text]) -> Columns {
+  claim if succeeds { result.are_those_of(survey, names) }
   claim if succeeds { has_one_column_each(survey, names) }
-  claim if succeeds {
-    result.others.size > 0
-      and result.others.map(column => Int(column)) == non_questions(survey, names)
-  }
 
   ids = Set.of(survey.questions.map(question => question.id))
   first = names.first() else fail invalid("there's no header row")

@@ -33,6 +33,27 @@ spec fn OldSheet.is_in_step(self) -> Bool {
     }
 }
 
+spec fn Conversion.code(self) -> Code? { @converted.tally?.code }
+
+// Whether the conversion fits the survey and the header, and is ready for a row. That stays so even
+// after a row is refused.
+spec fn Conversion.is_set_up(self, survey: Questionnaire) -> Bool {
+  header = @converted.old_header
+  @columns.are_those_of(survey, header)
+    and has_one_column_each(survey, header)
+    and is_new_header(survey.questions, other_names(survey, header), @converted.new_header)
+    and has_written(@writer, [@converted.new_header] + @converted.new_rows)
+    and if @converted.tally is some(tally) { tally.is_for(survey.questions) }
+}
+
+// Whether the new rows, the stranded answers and the tally are those of `responses`.
+spec fn Conversion.is_right(self, survey: Questionnaire) -> Bool {
+  header = @converted.old_header
+  are_new_rows(survey, @code(), header, @responses, @converted.new_rows)
+    and unnumbered(@converted.stranded) == all_stranded(survey, @code(), header, @responses)
+    and is_tally_of(survey, @code(), header, @responses, @converted.tally)
+}
+
 // Whether the writer is one for programs, and holds just these rows.
 spec fn has_written(writer: csv.Writer, rows: [List<Text>]) -> Bool {
   is_plain(writer)

@@ -79,7 +79,7 @@ fn OldSheet.next_row(edit self) -> Bool {
 
 // Reads the next response, or returns false at the end. On the way, it drops blank rows, and
 // refuses those that repeat the header.
-fn OldSheet.next_response(edit self, edit refused: List<RefusedRow>) -> Bool {
+inline fn OldSheet.next_response(edit self, edit refused: List<RefusedRow>) -> Bool {
   proved require @is_in_step()
   claim @source == old @source and @header == old @header
   claim refused.size >= old refused.size

@@ -47,7 +47,7 @@ fn new_cells(entry: Entry) -> (Str, Str) {
   }
 }
 
-fn write_response(edit writer: csv.Writer, row: [Text], others: [Size], entries: [Entry]) {
+inline fn write_response(edit writer: csv.Writer, row: [Text], others: [Size], entries: [Entry]) {
   proved require is_plain(writer), writer.is_between_rows(), others.size > 0
   claim is_plain(writer) and writer.is_between_rows()
   claim csv.appends_row(
