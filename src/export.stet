@@ -175,23 +175,31 @@ fn tests_of(triggers: [Trigger], questions: [Question]) -> List<Test> {
   tests
 }
 
+// How many questions and answers a reader has to take in.
 fn Test.length(self) -> Int {
   1
+    + (@chose else []).size
+    + Int(@answered == true)
     + (@between else []).size
     + (@ticked else []).size
     + (@not_ticked else []).size
     + Int(@skipped == true)
 }
 
-// How many questions and answers a reader has to take in, once the triggers are written as tests.
+// The length of the tests that `tests_about` would write for different outcomes of one question.
+fn length_about(question: Question, triggers: [Trigger]) -> Int {
+  match question.kind {
+    // These kinds get one test, which names each outcome. Building it just to measure it would copy
+    // the choices, and double the time that the conditions take.
+    :free_text | :pick_one => 1 + triggers.size
+    :number(_) | :tick_all(_) => tests_about(question, triggers).sum(each => each.length())
+  }
+}
+
 fn written_length(triggers: [Trigger], questions: [Question]) -> Int {
-  triggers.chunks_by(trigger => trigger.question).sum(run => {
-    question = questions[run[0].question]
-    match question.kind {
-      :free_text | :pick_one => 1 + run.size
-      :number(_) | :tick_all(_) => tests_about(question, run).sum(each => each.length())
-    }
-  })
+  triggers
+    .chunks_by(trigger => trigger.question)
+    .sum(run => length_about(questions[run[0].question], run))
 }
 
 // Returns each question's condition, in the form that's shorter to write.

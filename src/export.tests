@@ -143,6 +143,20 @@ test "the ticks that overrule a test count toward its length" {
   ) == `unless a is ticked (any of "x", "y")`
 }
 
+test "any outcomes of a question are measured as the tests that are written for them" (seed: u64) {
+  for at, question in questionnaire.parse(json.encode(samples.awkward(seed).survey)).questions {
+    var sets: List<List<Trigger>> = [[]]
+    for outcome in 0..question.outcome_count() {
+      sets = sets + sets.map(set => set + [Trigger { question: at, outcome }])
+    }
+
+    for triggers in sets[1..] {
+      written = tests_about(question, triggers)
+      expect length_about(question, triggers) == written.sum(each => each.length())
+    }
+  }
+}
+
 fn with_one_dropped<T: Copy>(items: [T]) -> List<List<T>> {
   List.filled_by(items.size, at => items[..at] + items[at + 1..])
 }
