@@ -55,6 +55,8 @@ pub data WrittenQuestion is Json {
   next: Text?,
 }
 
+fn WrittenQuestion.own_rules(self) -> [Rule] { @rules else [] }
+
 pub data Rule is Json { from: Int?, to: Int?, ticked: List<Text>?, jump: Text }
 
 fn Rule.range(self, whole: Range) -> Range {
@@ -115,8 +117,7 @@ fn WrittenQuestion.checked_scale(self, whole: Range) -> Scale {
     fail @invalid("its min and max have to be in order, and at most {limit} from zero")
   }
 
-  rules = @rules else []
-  for at, rule in rules {
+  for at, rule in @own_rules() {
     if rule.ticked is not none {
       fail @invalid("rule {at + 1} is for ticks, and not a number")
     }
@@ -128,7 +129,7 @@ fn WrittenQuestion.checked_scale(self, whole: Range) -> Scale {
     }
   }
 
-  Scale(whole, rules.map(rule => rule.range(whole)))
+  Scale(whole, @own_rules().map(rule => rule.range(whole)))
 }
 
 // Checks the rule at position `at` of a tick-all question.
@@ -162,7 +163,7 @@ fn WrittenQuestion.checked_precedence(self) -> List<Text> {
     fail @invalid("the choice {json.quote(choice)} has a semicolon, which separates ticks")
   }
 
-  rules = @rules else []
+  rules = @own_rules()
   known = Set.of(choices)
   for at, rule in rules { @check_ticked(at, rule, known) }
   ticks.by_precedence(choices, rules.map(rule => rule.named()))
@@ -226,7 +227,7 @@ fn WrittenQuestion.checked(self) -> Question {
 fn WrittenQuestion.own_jump(self, question: Question, outcome: Size) -> Text? {
   proved require outcome < question.skip_outcome()
 
-  rules = @rules else []
+  rules = @own_rules()
   match question.kind {
     :free_text => none
     :pick_one => @jumps.get(question.choices[outcome])
@@ -265,7 +266,7 @@ fn WrittenQuestion.targets(
   usual: Size = @target(@next, at, positions) else at + 1
 
   // A rule that earlier ones cover has no outcome, but its jump has to be valid too.
-  for rule in @rules else [] { _ = @target(rule.jump, at, positions) }
+  for rule in @own_rules() { _ = @target(rule.jump, at, positions) }
 
   var targets = List.filled_by(question.skip_outcome(), outcome => {
     @target(@own_jump(question, outcome), at, positions) else usual
@@ -310,17 +311,30 @@ fn resolve(written: WrittenQuestionnaire) -> Questionnaire {
   Questionnaire { title: written.title, questions, flow: Flow { targets } }
 }
 
-// Returns the id of the question whose number or rules a path such as questions[2].rules[0].to is
-// in.
+// For a path into a question's number or rules, such as questions[2].rules[0].to, returns that
+// question's position.
+fn position_in(path: Str) -> Int? {
+  steps = path.split('.').list()
+  [question, field, ..] = steps else return none
+  (field_name, _) = field.cut('[')
+  if field_name is not "number" | "rules" { return none }
+  digits = try question.strip_prefix("questions[")?.strip_suffix("]")
+  digits.to_int()
+}
+
+// Returns the id of the question whose number or rules the path is in. It's none if the source has
+// a repeated field, since `json.parse` refuses that too.
 fn owner_of(path: Str, source: Str) -> Text? {
-  (position, some(rest)) = (try path.strip_prefix("questions[")).cut_text("].") else return none
-  if rest.cut('.').0.cut('[').0 is not "number" | "rules" { return none }
+  position = try position_in(path)
   document = json.parse(source) catch _ { return none }
-  Text(try document.at("questions").item(try position.to_int()).at("id").as_text())
+  id = try document.at("questions").item(position).at("id").as_text()
+  Text(id)
 }
 
 // Unknown fields are refused, since a misspelled "jumps" would change every path.
 pub fn decode(source: Str) -> WrittenQuestionnaire {
+  // One byte-order mark is taken off below, and `decode_strict` skips another. So a file may start
+  // with two, as when an editor adds one to a file that had one already.
   claim if succeeds {
     json.means_strictly(json.unmarked(json.unmarked(source)), result)
   }
