@@ -1,12 +1,23 @@
 # survey-jumps
 
-Converts a questionnaire built on forward jumps into one where each question has a display
-condition, and carries the existing responses across.
+This command is for a research team that's moving a survey from one tool to another. The old tool
+says where to jump after each answer, while the new one asks when each question should be shown. The
+command follows the jumps and works out a display condition for every question, so that the same
+answers lead through the same questions in both tools.
+
+It also carries the existing responses across, and tells a question that someone skipped from one
+that they were never asked. It reports the questions that nobody can reach. It reports *stranded*
+answers too, which someone left behind when they went back and changed path, and never counts them.
+
+## Converting a survey
+From the top of this project, build the command, and give it a questionnaire, a sheet of responses
+and the name of a new folder:
 
     stet release -o out/survey-jumps
-    out/survey-jumps example/questionnaire.json example/responses.csv --out tmp/converted
+    out/survey-jumps example/questionnaire.json example/responses.csv --out converted
 
-That makes a folder with questionnaire.json, responses.csv and report.txt, and prints the report:
+That makes the folder `converted`, with questionnaire.json, responses.csv and report.txt, and prints
+the report:
 
     Converted 7 questions and 3 responses.
     Other columns, copied unchanged: "id"
@@ -17,10 +28,26 @@ That makes a folder with questionnaire.json, responses.csv and report.txt, and p
     Stranded answers: 1
       row 3, respondent "bo", question "parking": "no"
 
-The folder has to be new, and it appears whole or not at all. The exit code is 0 for a
-conversion that's saved, whatever it reports and even if the report can't be printed. It's 1 for
-invalid input, 2 for a wrong command line or a file that can't be read as UTF-8, and 3 if the folder
-can't be saved.
+In [the example](example/questionnaire.json), someone who drives to work jumps ahead to the question
+about parking:
+
+    {"id": "mode", "text": "How do you get there?", "choices": ["car", "bus", "train", "bike"],
+     "jumps": {"car": "parking", "bike": "minutes"}, "if_skipped": "minutes"}
+
+In the new questionnaire, that jump has become a condition on the question that it led to:
+
+    {"id": "parking", "text": "Is parking free?", "choices": ["yes", "no"], "required": false,
+     "show": {"when": [{"question": "mode", "chose": ["car"]}]},
+     "show_in_words": "when mode is \"car\""}
+
+The respondent `bo` goes by bike, so the answer about parking is stranded. The new sheet leaves it
+out, and marks that question as `not_asked`.
+
+The folder has to be new, so remove `converted` before you run the example again. It appears whole or
+not at all. The exit code is 0 for a conversion that's saved, whatever it reports and even if the
+report can't be printed. It's 1 for invalid input, 2 for a wrong command line or a file that can't be
+read as UTF-8, and 3 if the folder can't be saved. [NOTES.md](NOTES.md) has the finer rules that this
+page leaves out.
 
 ## What it reads
 The questionnaire is JSON, with an optional `title` and a list of `questions`, as in
@@ -73,7 +100,7 @@ a wrong command line.
   `Code kept as an answer to "age": 1 cell`. It's there even for `0 cells`. Both lines count the cells
   that are exactly the code, on the path and off it.
 
-Before you convert:
+Check these things before you convert:
 - Remove any other extra headings, such as a row of the questions' wording. They can't be told from
   answers.
 - Remove any row that a later one replaced. Two rows with one name are two responses.
@@ -122,7 +149,8 @@ Giving up shows only at a required question. Until they come to one, someone who
 skipping each optional question on their path.
 
 ## What's proved and what's tested
-Proved for every conversion that succeeds, from the text of the inputs to the text of the outputs:
+A proof covers every possible input, while a test covers only the inputs that it tries. These things
+are proved for every conversion that succeeds, from the text of the inputs to the text of the outputs:
 - The same answers lead through the same questions, in the same order, in the old questionnaire and
   the new one. That includes every number however it's spelled, every set of ticks in any order, rules
   that overlap, and someone who stops partway or has stranded answers.
@@ -145,13 +173,13 @@ Proved for every conversion that succeeds, from the text of the inputs to the te
   names it, and one names each question that offers it, and no other question.
 - Changing what's stranded never changes which questions count as asked.
 
-Also proved:
+Two more things are proved:
 - Once a questionnaire's JSON has been read, it's accepted exactly when its ids, choices, ranges, rules
   and jumps are valid.
 - Nothing is saved until both inputs have been converted. After that, the exit code is 0 exactly when
   the step that saves reports no failure. What that step does on disk is only tested.
 
-Where the proofs stop:
+The proofs have these limits:
 - They take the two tools to work as this page says, which src/tools.stet spells out. Nothing has been
   tried against a real survey tool.
 - They rely on the claims of Stet's JSON and CSV libraries for what a text means.
@@ -161,29 +189,33 @@ Where the proofs stop:
 - They say nothing of a run that panics or runs out of memory.
 
 The rest is only tested:
-- That `show_in_words` says what `show` does. The tests read the words back, and compare the two.
-- The report's wording and layout, its row numbers, its list of other columns, and the counts that it
-  shows, including those of cells read as blank or kept. Printing it is only tested too.
-- That the code given to `--missing` is the one that's used, that a second one is refused, and which
-  questions get a warning.
-- That a valid questionnaire's JSON is read, and that a valid sheet is accepted.
-- That damaged input causes no panic, and the messages and the other exit codes. That includes naming
-  each row that repeats the header.
-- That conditions are simplified: a question on every path gets `always`, and no test, range or
-  choice can be dropped from a condition. It isn't always the shortest of all possible formulas.
-- That ranges ascend and are joined, and that lists of ticks follow the order of `choices`.
-- Reading the inputs from disk, and saving each output under its own name. That includes that a crash
-  or a failing disk leaves all the files or none, that a failed save is reported, and that nothing is
-  overwritten.
+- `show_in_words` says what `show` does. The tests read the words back, and compare the two.
+- The report is worded, laid out and printed as shown above. Its row numbers, its list of other
+  columns and the counts that it shows are right, including those of cells read as blank or kept.
+- The code that's given to `--missing` is the one that's used, a second one is refused, and just the
+  questions that offer it get a warning.
+- A valid questionnaire's JSON is read, and a valid sheet is accepted.
+- Damaged input causes no panic. A refused run gives the right exit code and messages, and names each
+  row that repeats the header.
+- Conditions are simplified: a question on every path gets `always`, and no test, range or choice can
+  be dropped from a condition. It isn't always the shortest of all possible formulas.
+- Ranges ascend and are joined, and lists of ticks follow the order of `choices`.
+- The inputs are read from disk, and each output is saved under its own name. A crash or a failing
+  disk leaves all the files or none, a failed save is reported, and nothing is overwritten.
 
 Most of those tests compare the program with a separate model of both tools. They try every row for
 five questions with choices or free text, and every way through three questions of any kind. In
 surveys of up to 12 questions, they try every answer that can be reached, with shuffled columns and
 awkward text.
 
-Checked on every run: it can reach only its two inputs, the `--out` folder, and the private folder
-beside it in which that's built.
+One rule is checked on every run: the command can reach only its two inputs, the `--out` folder, and
+the private folder beside it in which that's built.
 
+`stet prove --thorough` checks the proofs, and `stet test --thorough --scripts` runs the tests. Each
+module's own tests are beside it in src/. Those of the whole command are in src/end_to_end/, with a
+file for each subject, and test/run.sh runs the built command on large surveys and a real disk.
+
+## Time and memory
 Everything is held in memory. 500,000 responses to 200 questions take about 8 seconds and 1.4 GB, and
 each million stranded answers about 300 MB more. Very long lists of choices are slow: 500,000 answers
 to a question with 40,000 choices take about 25 seconds. A range's width costs nothing, and 60 choices
