@@ -74,7 +74,6 @@ pub fn convert(survey: Questionnaire, source: Str, code: Code? = none) -> Conver
     var old_sheet = OldSheet(source), refused = List<RefusedRow>()
     var conversion = Conversion(survey, old_sheet.header, code)
     while old_sheet.next_response(edit refused) {
-      invariant old_sheet.is_in_step() and old_sheet.source == source
       invariant conversion.is_set_up(survey) and conversion.code() == code
       invariant conversion.converted.old_header == old_sheet.header
       invariant every row in conversion.responses { not is_header_again(old_sheet.header, row) }
@@ -149,6 +148,7 @@ inline fn Conversion.add_response(edit self, survey: Questionnaire, reader: csv.
   write_response(edit @writer, row, @columns.others, entries)
   @converted.respondent_count += 1
 
+  // The rest records the row for the claims, and is never run.
   spec new_row = response_cells(row, @columns.others, entries)
   prove is_new_row(survey, @code(), @converted.old_header, row, new_row)
   @responses = proof_only(@responses + [row])
@@ -156,7 +156,6 @@ inline fn Conversion.add_response(edit self, survey: Questionnaire, reader: csv.
   prove @responses[..@responses.size - 1] == old @responses
   spec written = [@converted.new_header] + old @converted.new_rows
   proof one_more_row(@writer, (old @writer).pending_text(), written, new_row)
-  prove written + [new_row] == [@converted.new_header] + @converted.new_rows
 }
 
 fn Conversion.finish(take self, old_rows: ProofOnly<List<List<Text>>>) -> Converted {

@@ -136,7 +136,6 @@ proof fn blank_rows_add_nothing(
   row = rows.last() else return
   earlier = rows[..rows.size - 1]
   blank_rows_add_nothing(survey, code, header, earlier)
-  prove rows == earlier + [row]
   if every cell in row { is_blank(cell) } {
     prove filled_rows(rows) == filled_rows(earlier)
     blanks_have_no_code(survey, code, header, row)

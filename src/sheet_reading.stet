@@ -98,8 +98,6 @@ inline fn OldSheet.next_response(edit self, edit refused: List<RefusedRow>) -> B
   }
 
   while @next_row() {
-    invariant @is_in_step() and @source == old @source and @header == old @header
-    invariant refused.size >= old refused.size
     invariant if refused.is_empty() { filled_rows(@rows) == filled_rows(old @rows) }
 
     if is_empty_row(@reader.row) { continue }
