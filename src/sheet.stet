@@ -99,6 +99,7 @@ type Conversion {
   columns: Columns,
   writer: csv.Writer,
   converted: Converted,  // all but its `sheet` and `old_rows`, which `finish` adds
+  cells: List<Text>,     // a row's cell for each question, kept so that its memory is used again
   responses: ProofOnly<List<List<Text>>> = proof_only([]),
 }
 
@@ -123,7 +124,7 @@ fn Conversion.new(survey: Questionnaire, header: [Text], code: Code?) -> Convers
     new_header: proof_only(headings),
   }
 
-  Conversion { columns, writer, converted }
+  Conversion { columns, writer, converted, cells: List.filled(survey.questions.size, Text("")) }
 }
 
 // Converts the row that the reader is at, or fails if an answer on its path isn't allowed. This,
@@ -136,7 +137,8 @@ inline fn Conversion.add_response(edit self, survey: Questionnaire, reader: csv.
   claim if succeeds and (old self).is_right(survey) { @is_right(survey) }
 
   row = reader.row
-  var cells = @columns.questions.map(column => row[column])
+  edit cells = @cells
+  @columns.copy_answers(row, edit cells)
   prove cells == written_in(survey, @converted.old_header, row)
   if edit @converted.tally is some(tally) { tally.clear_codes(survey.questions, edit cells) }
   prove cells == cells_in(survey, @code(), @converted.old_header, row)

@@ -13,6 +13,18 @@ spec fn Columns.are_those_of(self, survey: Questionnaire, names: [Text]) -> Bool
     and @others.map(column => Int(column)) == non_questions(survey, names)
 }
 
+// Puts the row's cell for each question in `cells`, in the questionnaire's order.
+fn Columns.copy_answers(self, row: [Text], edit cells: List<Text>) {
+  require cells.size == @questions.size
+  claim cells.size == @questions.size
+    and every at, column in @questions { column < row.size and cells[at] == row[column] }
+
+  for at, column in @questions {
+    cells[at].clear()
+    cells[at].add(row[column])
+  }
+}
+
 fn find_columns(survey: Questionnaire, names: [Text]) -> Columns {
   claim if succeeds { result.are_those_of(survey, names) }
   claim if succeeds { has_one_column_each(survey, names) }

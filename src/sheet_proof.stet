@@ -40,6 +40,7 @@ spec fn Conversion.code(self) -> Code? { @converted.tally?.code }
 spec fn Conversion.is_set_up(self, survey: Questionnaire) -> Bool {
   header = @converted.old_header
   @columns.are_those_of(survey, header)
+    and @cells.size == survey.questions.size
     and has_one_column_each(survey, header)
     and is_new_header(survey.questions, other_names(survey, header), @converted.new_header)
     and has_written(@writer, [@converted.new_header] + @converted.new_rows)
